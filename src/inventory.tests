@@ -1,0 +1,20 @@
+test is_syllable {
+  "a"      => true
+  "zhuang" => true
+  "lüe"    => true
+  ""       => false
+  "i"      => false
+  "zh"     => false
+  "gi"     => false
+  "bü"     => false
+  "nihao"  => false
+}
+
+test "the chart lists no syllable twice" { expect syllables.size == chart.words().count() }
+
+// That's why a, e and o are the only vowels that need an apostrophe.
+test "no syllable starts with i, u or ü" {
+  for spelling in syllables {
+    expect not ["i", "u", "ü"].any(vowel => spelling.starts_with(vowel))
+  }
+}
