@@ -1,0 +1,42 @@
+// A syllable, and how one is written with a tone mark or a tone number.
+
+import unicode
+
+pub table Tone | number: Char | mark: Char? {
+  first        | '1'          | '\u{304}'
+  second       | '2'          | '\u{301}'
+  third        | '3'          | '\u{30c}'
+  fourth       | '4'          | '\u{300}'
+  neutral      | '5'          | none
+}
+
+// The letters are in the case that they were typed in, and have no tone mark.
+pub data Syllable { letters: List<Char>, tone: Tone }
+
+// Whether tone numbers show a neutral tone as "ma" or as "ma5".
+pub type NeutralTone = blank | five
+
+pub fn is_vowel(letter: Char) -> Bool {
+  letter.lower_ascii() is 'a' | 'e' | 'i' | 'o' | 'u' | 'ü' | 'Ü'
+}
+
+// Returns the index of the letter that takes the tone mark, or none if there's no vowel.
+pub fn marked_vowel(letters: [Char]) -> Int? {
+  letters.find_where(letter => letter is 'a' | 'A')
+    else letters.find_where(letter => letter is 'e' | 'E' | 'o' | 'O')
+    else letters.find_last_where(is_vowel)
+}
+
+pub fn Syllable.with_mark(self) -> Text {
+  mark = @tone.mark else return Text.from_chars(@letters)
+  at = marked_vowel(@letters) else panic("a legal syllable has a vowel")
+  var letters = @letters
+  letters.insert(at + 1, mark)
+  unicode.nfc(Text.from_chars(letters))
+}
+
+pub fn Syllable.with_number(self, neutral: NeutralTone) -> Text {
+  var text = Text.from_chars(@letters)
+  if @tone is not :neutral or neutral is :five { text.push_char(@tone.number) }
+  text
+}
