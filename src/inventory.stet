@@ -34,4 +34,7 @@ const chart = """
 
 pub const syllables: Set<Text> = Set.of(chart.words().map(word => "{word}"))
 
+// The size of the longest syllables, such as "zhuang".
+pub const max_letters = 6
+
 pub fn is_syllable(spelling: Str) -> Bool { syllables.has(spelling) }

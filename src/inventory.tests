@@ -18,3 +18,7 @@ test "no syllable starts with i, u or ü" {
     expect not ["i", "u", "ü"].any(vowel => spelling.starts_with(vowel))
   }
 }
+
+test "no syllable has more than max_letters" {
+  expect syllables.all(spelling => spelling.char_count() <= max_letters)
+}

@@ -20,6 +20,9 @@ pub fn is_vowel(letter: Char) -> Bool {
   letter.lower_ascii() is 'a' | 'e' | 'i' | 'o' | 'u' | 'ü' | 'Ü'
 }
 
+// Whether a syllable inside a word needs an apostrophe if it starts with this letter.
+pub fn needs_apostrophe(letter: Char) -> Bool { letter.lower_ascii() is 'a' | 'e' | 'o' }
+
 // Returns the index of the letter that takes the tone mark, or none if there's no vowel.
 pub fn marked_vowel(letters: [Char]) -> Int? {
   letters.find_where(letter => letter is 'a' | 'A')

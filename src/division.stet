@@ -1,0 +1,72 @@
+// Divides a word's letters into legal syllables.
+
+import unicode
+import ./inventory
+import ./syllable { Syllable, Tone, is_vowel, needs_apostrophe }
+import ./typing { TypedLetter }
+
+// The best way to divide the letters from some position to the end of the word.
+type Plan { first: Syllable, next_start: Int, cost: Cost }
+
+// The number of syllables that need an apostrophe, and then the number of syllables in all.
+type Cost = (Int, Int)
+
+// Returns none if there's no way to divide the word.
+//
+// If there are several, it takes the one that needs the fewest apostrophes, since the writer would
+// have typed them. So "fangan" is fan-gan, and "xian" is one syllable. It has to look ahead to the
+// end of the word, since the longest first syllable can be a dead end, as "ban" is in "banü".
+pub fn divide(word: [TypedLetter]) -> List<Syllable>? {
+  var plans = List<Plan?>.filled(word.size, none)
+  for start in reverse 0..word.size { plans[start] = best_plan(word, start, plans) }
+
+  var syllables = List<Syllable>(), start = 0
+  while start < word.size {
+    plan = try plans[start]
+    syllables.push(plan.first)
+    start = plan.next_start
+  }
+
+  syllables
+}
+
+// `plans` has to be filled in for the positions after `start`. The longer syllable wins a tie.
+fn best_plan(word: [TypedLetter], start: Int, plans: [Plan?]) -> Plan? {
+  var best: Plan? = none
+  own_apostrophes = if needs_apostrophe(word[start].letter) { 1 } else { 0 }
+  for last in start..min(start + inventory.max_letters, word.size) {
+    end = last + 1
+    (apostrophes, count) = if end == word.size { (0, 0) } else { plans[end]?.cost else continue }
+    first = read_syllable(word[start..end]) else continue
+    cost = (apostrophes + own_apostrophes, count + 1)
+    if best is some(other) and other.cost < cost { continue }
+    best = Plan { first, next_start: end, cost }
+  }
+
+  best
+}
+
+// Returns none unless the letters are exactly one legal syllable.
+fn read_syllable(typed: [TypedLetter]) -> Syllable? {
+  if has_boundary_inside(typed) { return none }
+  if typed.any(each => each.mark is not none and not is_vowel(each.letter)) { return none }
+
+  tone = try only_tone(typed)
+  letters = typed.map(each => each.letter)
+  if not inventory.is_syllable(unicode.lower(Text.from_chars(letters))) { return none }
+  Syllable { letters, tone }
+}
+
+fn has_boundary_inside(typed: [TypedLetter]) -> Bool {
+  typed[..typed.size - 1].any(each => each.has_apostrophe or each.number is not none)
+}
+
+// Returns none if the letters have more than one tone. A mark and a number are two even if they
+// agree, since the 4 in "dì4" may be the number four.
+fn only_tone(typed: [TypedLetter]) -> Tone? {
+  match typed.filter_map(each => each.mark) + typed.filter_map(each => each.number) {
+    [] => :neutral
+    [tone] => tone
+    else => none
+  }
+}
