@@ -1,0 +1,57 @@
+// Cuts a text into words and what lies between them, and reads each word.
+
+import unicode
+import ./division
+import ./syllable { Syllable }
+import ./typing
+
+pub data Piece { typed: Str, kind: Kind }
+
+// `other` is anything that isn't a word: spaces, punctuation, numbers and other scripts.
+pub type Kind = pinyin(List<Syllable>) | unreadable | other
+
+pub fn read_pieces(text: Str) -> List<Piece> {
+  var pieces = List<Piece>(), start = 0
+  while start < text.size {
+    end = start + piece_size(text[start..])
+    typed = text[start..end]
+    pieces.push(Piece { typed, kind: classify(typed) })
+    start = end
+  }
+
+  pieces
+}
+
+fn classify(typed: Str) -> Kind {
+  if not typed.chars.any(is_latin_letter) { return :other }
+  letters = typing.read_letters(typed) else return :unreadable
+  syllables = division.divide(letters) else return :unreadable
+  :pinyin(syllables)
+}
+
+// Returns the size of the word, or of the gap between words, that the text starts with.
+fn piece_size(text: Str) -> Int {
+  (gap, _) = unicode.split_prefix_where(text, char => not is_letter_or_digit(char))
+  if not gap.is_empty() { return gap.size }
+
+  for (at, char) in unicode.char_indices(text) {
+    if is_letter_or_digit(char) or is_accent(char) { continue }
+
+    // An apostrophe at the end of a word is a quotation mark.
+    is_inside =
+      text[at + char.utf8_size()..].chars.first() is some(next) and is_letter_or_digit(next)
+    if not (is_inside and typing.is_apostrophe(char)) { return at }
+  }
+
+  text.size
+}
+
+// This takes in more than pinyin uses, so that "mañana" is one unreadable word, and not the two
+// readable ones on either side of its ñ.
+fn is_letter_or_digit(char: Char) -> Bool { is_latin_letter(char) or unicode.is_digit(char) }
+
+fn is_latin_letter(char: Char) -> Bool {
+  unicode.is_letter(char) and unicode.script(char) is :latin
+}
+
+fn is_accent(char: Char) -> Bool { char is '\u{300}'..='\u{36f}' }

@@ -1,0 +1,28 @@
+// Shows pinyin in brackets, and unreadable words in angle brackets.
+fn outline(text: Str) -> Text {
+  read_pieces(text)
+    .map(piece => match piece.kind {
+      :pinyin(_) => "[{piece.typed}]"
+      :unreadable => "<{piece.typed}>"
+      :other => "{piece.typed}"
+    })
+    .join("")
+}
+
+test outline {
+  ""                    => ""
+  "ni3hao3, world!\r\n" => "[ni3hao3], <world>!\r\n"
+  "你好nǐhǎo。"         => "你好[nǐhǎo]。"
+  "ni\u{30c}ha\u{30c}o" => "[ni\u{30c}ha\u{30c}o]"
+  "'Xi'an'"             => "'[Xi'an]'"
+  "‘Xi’an’"             => "‘[Xi’an]’"
+  "xi''an"              => "[xi]''[an]"
+  "di4-3 ke4"           => "[di4]-3 [ke4]"
+  "2027 nian2"          => "2027 [nian2]"
+  "2027nian2"           => "<2027nian2>"
+  "mañana don't mp3"    => "<mañana> <don't> <mp3>"
+  "ni３"                => "<ni３>"
+  "привет"              => "привет"
+  "\u{301}ma"           => "\u{301}[ma]"
+  "❤\u{fe0f}ai4"        => "❤\u{fe0f}[ai4]"
+}
