@@ -1,4 +1,4 @@
-// A syllable, and how one is written with a tone mark or a tone number.
+// Syllables, and how a word of them is written with tone marks or tone numbers.
 
 import unicode
 
@@ -12,6 +12,8 @@ pub table Tone | number: Char | mark: Char? {
 
 // The letters are in the case that they were typed in, and have no tone mark.
 pub data Syllable { letters: List<Char>, tone: Tone }
+
+pub type Style = marks | numbers(NeutralTone)
 
 // Whether tone numbers show a neutral tone as "ma" or as "ma5".
 pub type NeutralTone = blank | five
@@ -42,4 +44,21 @@ pub fn Syllable.with_number(self, neutral: NeutralTone) -> Text {
   var text = Text.from_chars(@letters)
   if @tone is not :neutral or neutral is :five { text.push_char(@tone.number) }
   text
+}
+
+fn Syllable.spelled(self, style: Style) -> Text {
+  match style {
+    :marks => @with_mark()
+    :numbers(neutral) => @with_number(neutral)
+  }
+}
+
+pub fn spell_word(syllables: [Syllable], style: Style) -> Text {
+  var word = ""
+  for at, syllable in syllables {
+    if at > 0 and needs_apostrophe(syllable.letters[0]) { word.push('\'') }
+    word.add(syllable.spelled(style))
+  }
+
+  word
 }
