@@ -54,3 +54,28 @@ test "an unreadable word doesn't stop its neighbors from being converted" {
   expect to_marks("wo3 de iPhone huai4 le")
     == Conversion { text: "wǒ de iPhone huài le", unreadable: ["iPhone"] }
 }
+
+test "each common way of typing ü is recognized" {
+  u = each("ü", "u\u{308}", "v", "u:", "uu")
+  expect marks("n{u}3er2 l{u}e4 l{u}xing2") == "nǚ'ér lüè lüxíng"
+  expect marks("j{u}3 q{u}4 x{u}e2 y{u}an2") == "jǔ qù xué yuán"
+  expect numbers("n{u}3 q{u}5") == "nü3 qu"
+}
+
+test "a capital ü stays a capital" {
+  u = each("Ü", "V", "U:", "UU")
+  expect marks("N{u}3 X{u}2") == "NǙ XÚ"
+}
+
+test "a plain u is ü only in lüe and nüe" {
+  expect marks("lue4 NUE4 lu4 nu3 luan4 lu4e2 lùé") == "lüè NÜÈ lù nǔ luàn lù'é lù'é"
+}
+
+test "a colon that isn't part of a ü is punctuation" {
+  expect marks("Lu: ni3 shuo1:hao3 zhang4fu:lu4:yi1 nu:") == "Lu: nǐ shuō:hǎo zhàngfu:lù:yī nu:"
+}
+
+test "a word whose colon could be either is unreadable" {
+  word = each("chūqu:nǐ", "lu5:ni5", "jv0:3", "ju\u{308}5:3")
+  expect to_marks(word) == Conversion { text: word, unreadable: [word] }
+}

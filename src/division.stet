@@ -52,9 +52,21 @@ fn read_syllable(typed: [TypedLetter]) -> Syllable? {
   if typed.any(each => each.mark is not none and not is_vowel(each.letter)) { return none }
 
   tone = try only_tone(typed)
-  letters = typed.map(each => each.letter)
+  letters = with_standard_umlaut(typed.map(each => each.letter))
   if not inventory.is_syllable(unicode.lower(Text.from_chars(letters))) { return none }
   Syllable { letters, tone }
+}
+
+// The sound ü is spelled u after j, q, x and y, where it can't be mistaken. People often leave its
+// dots off "lüe" and "nüe" for the same reason, but the standard keeps them there.
+fn with_standard_umlaut(take letters: List<Char>) -> List<Char> {
+  match letters.map(letter => letter.lower_ascii()) {
+    ['j' | 'q' | 'x' | 'y', 'ü' | 'Ü', ..] => letters[1] = if letters[1] == 'ü' { 'u' } else { 'U' }
+    ['l' | 'n', 'u', 'e', ..] => letters[1] = if letters[1] == 'u' { 'ü' } else { 'Ü' }
+    else => {}
+  }
+
+  letters
 }
 
 fn has_boundary_inside(typed: [TypedLetter]) -> Bool {

@@ -36,14 +36,17 @@ fn piece_size(text: Str) -> Int {
 
   for (at, char) in unicode.char_indices(text) {
     if is_letter_or_digit(char) or is_accent(char) { continue }
-
-    // An apostrophe at the end of a word is a quotation mark.
-    is_inside =
-      text[at + char.utf8_size()..].chars.first() is some(next) and is_letter_or_digit(next)
-    if not (is_inside and typing.is_apostrophe(char)) { return at }
+    if not joins(text[..at], char, text[at + char.utf8_size()..]) { return at }
   }
 
   text.size
+}
+
+// Whether a sign is inside a word. At the end of one, an apostrophe or a colon is punctuation.
+fn joins(before: Str, sign: Char, after: Str) -> Bool {
+  next = after.chars.first() else return false
+  if not is_letter_or_digit(next) { return false }
+  typing.is_apostrophe(sign) or (sign == ':' and typing.takes_colon(before))
 }
 
 // This takes in more than pinyin uses, so that "mañana" is one unreadable word, and not the two

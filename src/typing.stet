@@ -4,6 +4,9 @@
 import unicode
 import ./syllable { Tone }
 
+const neutral_digits = ascii_set("05")
+const longest_ending = "lu\u{308}5"  // `takes_colon` needs to see no more of a word than this.
+
 // A letter, with the mark that's on it, and the number and the apostrophe that follow it.
 pub data TypedLetter {
   letter: Char,
@@ -19,18 +22,46 @@ pub fn is_apostrophe(char: Char) -> Bool { char is '\'' | '’' | '‘' | 'ʼ' }
 pub fn read_letters(word: Str) -> List<TypedLetter>? {
   var letters = List<TypedLetter>()
   for char in unicode.nfd(word).chars {
-    if char is 'a'..='z' | 'A'..='Z' {
-      letters.push(TypedLetter { letter: char })
+    if char is 'a'..='z' | 'A'..='Z' and not is_second_u(letters, char) {
+      letters.push(TypedLetter { letter: intended_letter(char) })
     } else {
       last = try letters.pop()
       letters.push(try last.followed_by(char))
     }
   }
 
+  // Someone who can type tone marks can type ü, so the colon in "chūqu:nǐ" is likely to be
+  // punctuation, which would be lost.
+  if word.has(':') and letters.any(each => each.mark is not none) { return none }
+
   letters
 }
 
-// Returns none if `sign`, which is anything but a letter, can't come next.
+// Whether a colon in the middle of a word would be the one in "nu:3", given the text before it.
+//
+// This is also true of each ending that a conversion can turn into such a u, as it does "lu5" and
+// "jv". Otherwise "lu5:ni5" would become "lu:ni", and that would read back as "lüni".
+pub fn takes_colon(before: Str) -> Bool {
+  ending = unicode.nfd(before.last_bytes(longest_ending.size)).lower_ascii()
+  letters = ending.trim_end_chars(neutral_digits)
+  ["u", "uu", "v", "u\u{308}"].any(vowel => {
+    letters.strip_suffix(vowel)?.bytes.last() is some('l' | 'n' | 'j' | 'q' | 'x' | 'y')
+  })
+}
+
+// Pinyin has no v, so keyboards use that key for ü.
+table intended_letter(key: Char) -> Char {
+  'v'  => 'ü'
+  'V'  => 'Ü'
+  else => key
+}
+
+// No syllable starts with u, so "uu" can only mean ü.
+fn is_second_u(letters: [TypedLetter], char: Char) -> Bool {
+  char is 'u' | 'U' and letters.last() is some(last) and last.letter is 'u' | 'U'
+}
+
+// Returns none if `sign`, which isn't a letter of its own, can't come next.
 fn TypedLetter.followed_by(self, sign: Char) -> TypedLetter? {
   if @has_apostrophe { return none }
   if is_apostrophe(sign) { return TypedLetter { ..self, has_apostrophe: true } }
@@ -63,9 +94,9 @@ table tone_of_mark(mark: Char) -> Tone? {
   else      => none
 }
 
-// These accents are part of a letter, and aren't tones.
-table accented(letter: Char, accent: Char) -> Char? {
-  'u' | '\u{308}' => 'ü'
-  'U' | '\u{308}' => 'Ü'
-  _   | _         => none
+// These signs change a letter, and aren't tones.
+table accented(letter: Char, sign: Char) -> Char? {
+  'u' | '\u{308}' or ':' or 'u' or 'U' => 'ü'
+  'U' | '\u{308}' or ':' or 'u' or 'U' => 'Ü'
+  _   | _                              => none
 }
