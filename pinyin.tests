@@ -79,3 +79,16 @@ test "a word whose colon could be either is unreadable" {
   word = each("chūqu:nǐ", "lu5:ni5", "jv0:3", "ju\u{308}5:3")
   expect to_marks(word) == Conversion { text: word, unreadable: [word] }
 }
+
+test "the suffix -r is part of its syllable, wherever the number is typed" {
+  expect marks(each("yi4dianr3", "yi4dian3r", "yi4dian3r5")) == "yìdiǎnr"
+  expect numbers("yìdiǎnr gēmenr chuāngr wánryìr") == "yi4dianr3 ge1menr chuangr1 wanr2yir4"
+}
+
+test "an r that can start the next syllable isn't a suffix" {
+  expect numbers("fūren èrén nǎr'a") == "fu1ren e4ren2 nar3'a"
+}
+
+test "the suffix -r has no tone of its own, and can't be doubled" {
+  expect marks(each("na3r2", "naŕ", "na3'r", "er2r", "nar3r")) is none
+}

@@ -48,10 +48,11 @@ fn best_plan(word: [TypedLetter], start: Int, plans: [Plan?]) -> Plan? {
 
 // Returns none unless the letters are exactly one legal syllable.
 fn read_syllable(typed: [TypedLetter]) -> Syllable? {
-  if has_boundary_inside(typed) { return none }
+  toned = if has_r_after_number(typed) { typed[..typed.size - 1] } else { typed }
+  if has_boundary_inside(toned) { return none }
   if typed.any(each => each.mark is not none and not is_vowel(each.letter)) { return none }
 
-  tone = try only_tone(typed)
+  tone = try only_tone(toned)
   letters = with_standard_umlaut(typed.map(each => each.letter))
   if not inventory.is_syllable(unicode.lower(Text.from_chars(letters))) { return none }
   Syllable { letters, tone }
@@ -67,6 +68,13 @@ fn with_standard_umlaut(take letters: List<Char>) -> List<Char> {
   }
 
   letters
+}
+
+// The suffix -r may be typed after the tone number, so "na3r" and "na3r5" both mean "nar3".
+fn has_r_after_number(typed: [TypedLetter]) -> Bool {
+  [.., stem_end, suffix] = typed else return false
+  is_toneless_r = suffix.letter is 'r' | 'R' and suffix.number is none | some(:neutral)
+  is_toneless_r and stem_end.number is not none and not stem_end.has_apostrophe
 }
 
 fn has_boundary_inside(typed: [TypedLetter]) -> Bool {

@@ -34,7 +34,11 @@ const chart = """
 
 pub const syllables: Set<Text> = Set.of(chart.words().map(word => "{word}"))
 
-// The size of the longest syllables, such as "zhuang".
-pub const max_letters = 6
+// The size of the longest syllables, such as "chuangr".
+pub const max_letters = 7
 
-pub fn is_syllable(spelling: Str) -> Bool { syllables.has(spelling) }
+// Any syllable in the chart but "er" may take the suffix -r (erhua), as in "nǎr".
+pub fn is_syllable(spelling: Str) -> Bool {
+  syllables.has(spelling)
+    or (spelling.strip_suffix("r") is some(stem) and stem != "er" and syllables.has(stem))
+}

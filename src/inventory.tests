@@ -2,6 +2,9 @@ test is_syllable {
   "a"      => true
   "zhuang" => true
   "lüe"    => true
+  "er"     => true
+  "dianr"  => true
+  "err"    => false
   ""       => false
   "i"      => false
   "zh"     => false
@@ -19,6 +22,6 @@ test "no syllable starts with i, u or ü" {
   }
 }
 
-test "no syllable has more than max_letters" {
-  expect syllables.all(spelling => spelling.char_count() <= max_letters)
+test "no syllable has more than max_letters, even with the suffix -r" {
+  expect syllables.all(spelling => spelling.char_count() + 1 <= max_letters)
 }
