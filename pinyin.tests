@@ -92,3 +92,19 @@ test "an r that can start the next syllable isn't a suffix" {
 test "the suffix -r has no tone of its own, and can't be doubled" {
   expect marks(each("na3r2", "naŕ", "na3'r", "er2r", "nar3r")) is none
 }
+
+test "interjections without an ordinary vowel are converted both ways" {
+  numbered = "m2 m4 N3 ng4 hm hng1 ê1 Ê2"
+  marked = "ḿ m\u{300} Ň ǹg hm hn\u{304}g ê\u{304} Ế"
+  expect marks(numbered) == marked
+  expect numbers(marked) == numbered
+}
+
+test "those interjections aren't legal inside a longer word" {
+  expect marks(each("a1n5", "n2ge", "ham", "mê1")) is none
+}
+
+test "the suffix -r may stand apart, if it has no tone" {
+  expect marks("na3 r5") == "nǎ r"
+  expect marks("R2") is none
+}

@@ -2,7 +2,7 @@
 
 import unicode
 import ./inventory
-import ./syllable { Syllable, Tone, is_vowel, needs_apostrophe }
+import ./syllable { Syllable, Tone, is_vowel, mark_position, needs_apostrophe }
 import ./typing { TypedLetter }
 
 // The best way to divide the letters from some position to the end of the word.
@@ -37,7 +37,7 @@ fn best_plan(word: [TypedLetter], start: Int, plans: [Plan?]) -> Plan? {
   for last in start..min(start + inventory.max_letters, word.size) {
     end = last + 1
     (apostrophes, count) = if end == word.size { (0, 0) } else { plans[end]?.cost else continue }
-    first = read_syllable(word[start..end]) else continue
+    first = read_syllable(word, start, end) else continue
     cost = (apostrophes + own_apostrophes, count + 1)
     if best is some(other) and other.cost < cost { continue }
     best = Plan { first, next_start: end, cost }
@@ -46,16 +46,33 @@ fn best_plan(word: [TypedLetter], start: Int, plans: [Plan?]) -> Plan? {
   best
 }
 
-// Returns none unless the letters are exactly one legal syllable.
-fn read_syllable(typed: [TypedLetter]) -> Syllable? {
+// Returns none unless the letters from `start` up to `end` are exactly one legal syllable.
+fn read_syllable(word: [TypedLetter], start: Int, end: Int) -> Syllable? {
+  typed = word[start..end]
   toned = if has_r_after_number(typed) { typed[..typed.size - 1] } else { typed }
   if has_boundary_inside(toned) { return none }
-  if typed.any(each => each.mark is not none and not is_vowel(each.letter)) { return none }
 
   tone = try only_tone(toned)
   letters = with_standard_umlaut(typed.map(each => each.letter))
-  if not inventory.is_syllable(unicode.lower(Text.from_chars(letters))) { return none }
-  Syllable { letters, tone }
+  marked = typed.find_where(each => each.mark is not none)
+  if marked is some(at) and not may_be_marked(letters, at) { return none }
+
+  syllable = Syllable { letters, tone }
+  if is_legal(syllable, is_whole_word: typed.size == word.size) { syllable } else { none }
+}
+
+fn is_legal(syllable: Syllable, is_whole_word: Bool) -> Bool {
+  spelling = unicode.lower(Text.from_chars(syllable.letters))
+  if inventory.is_syllable(spelling) { return true }
+
+  // Dictionaries that put spaces between syllables write the suffix -r apart, as in "na3 r5".
+  is_lone_suffix = spelling == "r" and syllable.tone is :neutral
+  is_whole_word and (is_lone_suffix or inventory.is_interjection(spelling))
+}
+
+// A mark on the wrong vowel, as in "gùi", still says which tone was meant.
+fn may_be_marked(letters: [Char], at: Int) -> Bool {
+  is_vowel(letters[at]) or mark_position(letters) == at
 }
 
 // The sound ü is spelled u after j, q, x and y, where it can't be mistaken. People often leave its

@@ -42,3 +42,6 @@ pub fn is_syllable(spelling: Str) -> Bool {
   syllables.has(spelling)
     or (spelling.strip_suffix("r") is some(stem) and stem != "er" and syllables.has(stem))
 }
+
+// These are legal only as whole words. Inside one, "a1n5" would become "ān" and lose a syllable.
+pub fn is_interjection(spelling: Str) -> Bool { spelling is "m" | "n" | "ng" | "hm" | "hng" | "ê" }

@@ -19,22 +19,24 @@ pub type Style = marks | numbers(NeutralTone)
 pub type NeutralTone = blank | five
 
 pub fn is_vowel(letter: Char) -> Bool {
-  letter.lower_ascii() is 'a' | 'e' | 'i' | 'o' | 'u' | 'ü' | 'Ü'
+  letter.lower_ascii() is 'a' | 'e' | 'i' | 'o' | 'u' | 'ü' | 'Ü' | 'ê' | 'Ê'
 }
 
 // Whether a syllable inside a word needs an apostrophe if it starts with this letter.
 pub fn needs_apostrophe(letter: Char) -> Bool { letter.lower_ascii() is 'a' | 'e' | 'o' }
 
-// Returns the index of the letter that takes the tone mark, or none if there's no vowel.
-pub fn marked_vowel(letters: [Char]) -> Int? {
+// Returns the index of the letter that takes the tone mark. That's a vowel, except in interjections
+// such as "ńg".
+pub fn mark_position(letters: [Char]) -> Int? {
   letters.find_where(letter => letter is 'a' | 'A')
     else letters.find_where(letter => letter is 'e' | 'E' | 'o' | 'O')
     else letters.find_last_where(is_vowel)
+    else letters.find_where(letter => letter is 'm' | 'M' | 'n' | 'N')
 }
 
 pub fn Syllable.with_mark(self) -> Text {
   mark = @tone.mark else return Text.from_chars(@letters)
-  at = marked_vowel(@letters) else panic("a legal syllable has a vowel")
+  at = mark_position(@letters) else panic("a syllable with a tone has a vowel, an m or an n")
   var letters = @letters
   letters.insert(at + 1, mark)
   unicode.nfc(Text.from_chars(letters))

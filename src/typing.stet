@@ -98,5 +98,7 @@ table tone_of_mark(mark: Char) -> Tone? {
 table accented(letter: Char, sign: Char) -> Char? {
   'u' | '\u{308}' or ':' or 'u' or 'U' => 'ü'
   'U' | '\u{308}' or ':' or 'u' or 'U' => 'Ü'
+  'e' | '\u{302}'                      => 'ê'
+  'E' | '\u{302}'                      => 'Ê'
   _   | _                              => none
 }
