@@ -6,7 +6,12 @@
 pub module
 
 import ./src/pieces { Piece, read_pieces }
+import ./src/sandhi
 import ./src/syllable { Style, spell_word }
+
+// `:written` keeps each tone as it's given. `:spoken` shows a third tone before another third as
+// the second tone that's heard, so that "ni3hao3" becomes "níhǎo".
+pub type Tones = written | spoken
 
 // Whether tone numbers show a neutral tone as "ma" (`:blank`) or as "ma5" (`:five`).
 pub type NeutralTone = syllable.NeutralTone
@@ -20,11 +25,17 @@ pub data Conversion {
 }
 
 // Writes the text with tone marks, so that "Xi1an1" becomes "Xī'ān".
-pub fn to_marks(text: Str) -> Conversion { write(read_pieces(text), :marks) }
+pub fn to_marks(text: Str, tones: Tones = :written) -> Conversion { convert(text, tones, :marks) }
 
 // Writes the text with tone numbers, so that "nǐhǎo" becomes "ni3hao3".
-pub fn to_numbers(text: Str, neutral: NeutralTone = :blank) -> Conversion {
-  write(read_pieces(text), :numbers(neutral))
+pub fn to_numbers(text: Str, tones: Tones = :written, neutral: NeutralTone = :blank) -> Conversion {
+  convert(text, tones, :numbers(neutral))
+}
+
+fn convert(text: Str, tones: Tones, style: Style) -> Conversion {
+  var all = read_pieces(text)
+  if tones is :spoken { sandhi.apply(edit all) }
+  write(all, style)
 }
 
 fn write(all: [Piece], style: Style) -> Conversion {

@@ -108,3 +108,26 @@ test "the suffix -r may stand apart, if it has no tone" {
   expect marks("na3 r5") == "nǎ r"
   expect marks("R2") is none
 }
+
+fn spoken(text: Str) -> Text { to_marks(text, :spoken).text }
+
+test spoken {
+  "ni3hao3"              => "níhǎo"
+  "nǐ hǎo"               => "ní hǎo"
+  "ni3\u{3000} hao3"     => "ní\u{3000} hǎo"
+  "wu3-jiu3"             => "wú-jiǔ"
+  "na3r you3"            => "nár yǒu"
+  "zhan3lan3guan3"       => "zhánlánguǎn"
+  "wo3 hen3 hao3"        => "wó hén hǎo"
+
+  "hen3 mang2 ye3 lei4"  => "hěn máng yě lèi"
+  "jie3jie5 hao3"        => "jiějie hǎo"
+  "hao3, ni3"            => "hǎo, nǐ"
+  "hao3 - ni3"           => "hǎo - nǐ"
+  "hao3\nni3\two3"       => "hǎo\nnǐ\twǒ"
+  "mai3 DVD gei3 5 ben3" => "mǎi DVD gěi 5 běn"
+}
+
+test "spoken tones can be written as numbers too" {
+  expect to_numbers("nǐhǎo ma", :spoken, :five).text == "ni2hao3 ma5"
+}
