@@ -39,3 +39,44 @@ test divided {
   "mań"            => none
   "dì4"            => none
 }
+
+// A slow model, which lists every way to divide some letters that have no tones.
+fn all_divisions(letters: Str) -> List<List<Text>> {
+  if letters.is_empty() { return [[]] }
+
+  var divisions = List<List<Text>>()
+  for size in reverse 1..letters.size + 1 {
+    if not inventory.is_syllable(letters[..size]) { continue }
+    first: List<Text> = [letters[..size]]
+    for rest in all_divisions(letters[size..]) { divisions.push(first + rest) }
+  }
+
+  divisions
+}
+
+// Of those that are equally good, this takes the first, which has the longest early syllables.
+fn best_division(letters: Str) -> Text? {
+  divisions = all_divisions(letters)
+  best = try divisions.min_by(each => (each.count(part => "aeo".has(part[0])), each.size))
+  best.join(" ")
+}
+
+test "every word of up to six of the most ambiguous letters is divided as the model divides it" {
+  set_time_limit(120s)
+  var words: List<Text> = [""]
+  for _ in 0..6 {
+    words = words.flat_map(word => "aeoingr".char_list().map(letter => "{word}{letter}"))
+    for word in words {
+      // The model doesn't know the syllables that are legal only as whole words.
+      expect divided(word)
+        == if word is "n" | "ng" | "r" { some(word) } else { best_division(word) }
+    }
+  }
+}
+
+// Each "nanga" divides in two ways, so a search that backtracked would never finish.
+test "a long word with many divisions is handled quickly" {
+  word = "nanga".repeat(5000)
+  expect divided(word) == "nan ga ".repeat(5000).trim()
+  expect divided(word + "x") is none
+}
