@@ -11,7 +11,7 @@ pub table Tone | number: Char | mark: Char? {
 }
 
 // The letters are in the case that they were typed in, and have no tone mark.
-pub data Syllable { letters: List<Char>, tone: Tone }
+pub data Syllable { letters: List<Char>, tone: Tone } where not letters.is_empty()
 
 pub type Style = marks | numbers(NeutralTone)
 
@@ -28,10 +28,30 @@ pub fn needs_apostrophe(letter: Char) -> Bool { letter.lower_ascii() is 'a' | 'e
 // Returns the index of the letter that takes the tone mark. That's a vowel, except in interjections
 // such as "ńg".
 pub fn mark_position(letters: [Char]) -> Int? {
+  // The mark is on an a if there is one, or else on an e or an o, or else on the last vowel.
+  claim if letters.any(is_vowel) {
+    result is some(at) and is_vowel(letters[at]) and every other, letter in letters {
+      openness(letter) <= openness(letters[at])
+        and if other > at and openness(letters[at]) == 1 { not is_vowel(letter) }
+    }
+  }
+
   letters.find_where(letter => letter is 'a' | 'A')
     else letters.find_where(letter => letter is 'e' | 'E' | 'o' | 'O')
     else letters.find_last_where(is_vowel)
     else letters.find_where(letter => letter is 'm' | 'M' | 'n' | 'N')
+}
+
+// The school rule is that the mark goes on the vowel that opens the mouth widest.
+spec fn openness(letter: Char) -> Int {
+  claim (result > 0) == is_vowel(letter)
+
+  match letter {
+    'a' | 'A' => 3
+    'e' | 'E' | 'o' | 'O' => 2
+    'i' | 'I' | 'u' | 'U' | 'ü' | 'Ü' | 'ê' | 'Ê' => 1
+    else => 0
+  }
 }
 
 pub fn Syllable.with_mark(self) -> Text {
@@ -56,11 +76,27 @@ fn Syllable.spelled(self, style: Style) -> Text {
 }
 
 pub fn spell_word(syllables: [Syllable], style: Style) -> Text {
-  var word = ""
-  for at, syllable in syllables {
-    if at > 0 and needs_apostrophe(syllable.letters[0]) { word.push('\'') }
-    word.add(syllable.spelled(style))
+  spell_each(syllables, style).join("")
+}
+
+fn spell_each(syllables: [Syllable], style: Style) -> List<Text> {
+  // Each syllable is written once, in order. An apostrophe precedes exactly those inside the word
+  // that start with a, e or o.
+  claim result.size == syllables.size
+  claim every at, syllable in syllables {
+    result[at]
+      == if at > 0 and syllable.letters[0] is 'a' | 'e' | 'o' | 'A' | 'E' | 'O' {
+        "'" + syllable.spelled(style)
+      } else {
+        syllable.spelled(style)
+      }
   }
 
-  word
+  var parts = List<Text>()
+  for at, syllable in syllables {
+    part = syllable.spelled(style)
+    parts.push(if at > 0 and needs_apostrophe(syllable.letters[0]) { "'" + part } else { part })
+  }
+
+  parts
 }
