@@ -7,14 +7,27 @@ import ./syllable { Syllable, Tone }
 // Both loops go forward, so each syllable sees the written tone of the next. In a run of third
 // tones, that changes all but the last.
 pub fn apply(edit all: [Piece]) {
+  claim every at, piece in all { only_raises_thirds((old all)[at], piece) }
+
   for at in 0..all.size {
+    invariant every i in at..all.size { all[i] == (old all)[i] }
+    invariant every i in 0..at { only_raises_thirds((old all)[i], all[i]) }
+
     following = tone_after(all, at)
     if edit all[at].kind is :pinyin(syllables) { apply_to_word(edit syllables, following) }
   }
 }
 
 fn apply_to_word(edit syllables: [Syllable], following: Tone?) {
+  claim is_spoken_form(syllables, old syllables, following)
+
   for at in 0..syllables.size {
+    invariant every i in at..syllables.size { syllables[i] == (old syllables)[i] }
+    invariant every i in 0..at {
+      syllables[i].letters == (old syllables)[i].letters
+        and syllables[i].tone == spoken_tone(old syllables, i, following)
+    }
+
     next = syllables.get(at + 1)?.tone else following
     if syllables[at].tone is :third and next is some(:third) { syllables[at].tone = :second }
   }
@@ -30,4 +43,28 @@ fn tone_after(all: [Piece], at: Int) -> Tone? {
 // Tabs and line breaks are pauses, since they separate the fields and entries of a word list.
 fn is_pause(gap: Str) -> Bool {
   gap != "-" and gap.chars.any(char => unicode.category(char) is not :space_separator)
+}
+
+spec fn is_spoken_form(spoken: [Syllable], written: [Syllable], following: Tone?) -> Bool {
+  spoken.size == written.size and every at, syllable in spoken {
+    syllable.letters == written[at].letters and syllable.tone == spoken_tone(written, at, following)
+  }
+}
+
+spec fn spoken_tone(written: [Syllable], at: Int, following: Tone?) -> Tone {
+  require 0 <= at < written.size
+
+  next = if at + 1 < written.size { some(written[at + 1].tone) } else { following }
+  if written[at].tone is :third and next is some(:third) { :second } else { written[at].tone }
+}
+
+// Whether a piece is unchanged, apart from third tones that have become second tones.
+spec fn only_raises_thirds(before: Piece, after: Piece) -> Bool {
+  if after.typed != before.typed { return false }
+  :pinyin(written) = before.kind else return after.kind == before.kind
+  after.kind is :pinyin(spoken) and spoken.size == written.size and every at, syllable in written {
+    spoken[at].letters == syllable.letters
+      and (spoken[at].tone == syllable.tone
+        or (syllable.tone is :third and spoken[at].tone is :second))
+  }
 }
