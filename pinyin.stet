@@ -5,9 +5,9 @@
 
 pub module
 
-import ./src/pieces { Piece, read_pieces }
+import ./src/pieces { read_pieces, unreadable_words }
 import ./src/sandhi
-import ./src/syllable { Style, spell_word }
+import ./src/syllable { Style }
 
 // `:written` keeps each tone as it's given. `:spoken` shows a third tone before another third as
 // the second tone that's heard, so that "ni3hao3" becomes "níhǎo".
@@ -35,21 +35,9 @@ pub fn to_numbers(text: Str, tones: Tones = :written, neutral: NeutralTone = :bl
 fn convert(text: Str, tones: Tones, style: Style) -> Conversion {
   var all = read_pieces(text)
   if tones is :spoken { sandhi.apply(edit all) }
-  write(all, style)
-}
 
-fn write(all: [Piece], style: Style) -> Conversion {
-  var text = "", unreadable = List<Text>()
-  for piece in all {
-    match piece.kind {
-      :pinyin(syllables) => text.add(spell_word(syllables, style))
-      :other => text.add(piece.typed)
-      :unreadable => {
-        text.add(piece.typed)
-        unreadable.push(piece.typed)
-      }
-    }
+  Conversion {
+    text: all.map(piece => piece.spelled(style)).join(""),
+    unreadable: unreadable_words(all),
   }
-
-  Conversion { text, unreadable }
 }

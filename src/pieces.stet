@@ -1,8 +1,8 @@
-// Cuts a text into words and what lies between them, and reads each word.
+// Cuts a text into words and what lies between them, reads each word, and writes each piece back.
 
 import unicode
 import ./division
-import ./syllable { Syllable }
+import ./syllable { Style, Syllable, spell_word }
 import ./typing
 
 pub data Piece { typed: Str, kind: Kind }
@@ -11,8 +11,14 @@ pub data Piece { typed: Str, kind: Kind }
 pub type Kind = pinyin(List<Syllable>) | unreadable | other
 
 pub fn read_pieces(text: Str) -> List<Piece> {
+  // No text is lost, repeated or moved.
+  claim result.flat_map(piece => piece.typed.bytes) == text.bytes
+
   var pieces = List<Piece>(), start = 0
   while start < text.size {
+    invariant 0 <= start <= text.size
+    invariant pieces.flat_map(piece => piece.typed.bytes) == text.bytes[..start]
+
     end = start + piece_size(text[start..])
     typed = text[start..end]
     pieces.push(Piece { typed, kind: classify(typed) })
@@ -20,6 +26,27 @@ pub fn read_pieces(text: Str) -> List<Piece> {
   }
 
   pieces
+}
+
+pub fn Piece.spelled(self, style: Style) -> Text {
+  // Whatever isn't pinyin is left unchanged.
+  claim if @kind is :unreadable | :other { result == @typed }
+
+  if @kind is :pinyin(syllables) { spell_word(syllables, style) } else { @typed }
+}
+
+pub fn unreadable_words(pieces: [Piece]) -> List<Text> {
+  claim result.size == pieces.count(piece => piece.kind is :unreadable)
+  claim every piece in pieces {
+    if piece.kind is :unreadable { result.any(word => word == piece.typed) }
+  }
+
+  var words = List<Text>()
+  for piece in pieces {
+    if piece.kind is :unreadable { words.push(piece.typed) }
+  }
+
+  words
 }
 
 fn classify(typed: Str) -> Kind {
