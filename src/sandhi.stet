@@ -8,10 +8,12 @@ import ./syllable { Syllable, Tone }
 // tones, that changes all but the last.
 pub fn apply(edit all: [Piece]) {
   claim every at, piece in all { only_raises_thirds((old all)[at], piece) }
+  claim every at, piece in all { is_spoken_piece(piece, old all, at) }
 
   for at in 0..all.size {
     invariant every i in at..all.size { all[i] == (old all)[i] }
     invariant every i in 0..at { only_raises_thirds((old all)[i], all[i]) }
+    invariant every i in 0..at { is_spoken_piece(all[i], old all, i) }
 
     following = tone_after(all, at)
     if edit all[at].kind is :pinyin(syllables) { apply_to_word(edit syllables, following) }
@@ -43,6 +45,15 @@ fn tone_after(all: [Piece], at: Int) -> Tone? {
 // Tabs and line breaks are pauses, since they separate the fields and entries of a word list.
 fn is_pause(gap: Str) -> Bool {
   gap != "-" and gap.chars.any(char => unicode.category(char) is not :space_separator)
+}
+
+// The claims above are written in terms of these definitions.
+
+spec fn is_spoken_piece(piece: Piece, original: [Piece], at: Int) -> Bool {
+  require 0 <= at < original.size
+
+  :pinyin(written) = original[at].kind else return piece == original[at]
+  piece.kind is :pinyin(spoken) and is_spoken_form(spoken, written, tone_after(original, at))
 }
 
 spec fn is_spoken_form(spoken: [Syllable], written: [Syllable], following: Tone?) -> Bool {
