@@ -22,6 +22,7 @@ pub fn divide(word: [TypedLetter]) -> List<Syllable>? {
 
   var plans = List<Plan?>.filled(word.size, none)
   for start in reverse 0..word.size {
+    // Each later position has a plan exactly when the rest of the word can be divided from there.
     invariant every at in start..word.size { is_right(plans[at], word, at) }
 
     plans[start] = best_plan(word, start, plans)

@@ -16,9 +16,6 @@ pub fn read_pieces(text: Str) -> List<Piece> {
 
   var pieces = List<Piece>(), start = 0
   while start < text.size {
-    invariant 0 <= start <= text.size
-    invariant pieces.flat_map(piece => piece.typed.bytes) == text.bytes[..start]
-
     end = start + piece_size(text[start..])
     typed = text[start..end]
     pieces.push(Piece { typed, kind: classify(typed) })

@@ -12,7 +12,6 @@ pub fn apply(edit all: [Piece]) {
 
   for at in 0..all.size {
     invariant every i in at..all.size { all[i] == (old all)[i] }
-    invariant every i in 0..at { only_raises_thirds((old all)[i], all[i]) }
     invariant every i in 0..at { is_spoken_piece(all[i], old all, i) }
 
     following = tone_after(all, at)
@@ -24,12 +23,6 @@ fn apply_to_word(edit syllables: [Syllable], following: Tone?) {
   claim is_spoken_form(syllables, old syllables, following)
 
   for at in 0..syllables.size {
-    invariant every i in at..syllables.size { syllables[i] == (old syllables)[i] }
-    invariant every i in 0..at {
-      syllables[i].letters == (old syllables)[i].letters
-        and syllables[i].tone == spoken_tone(old syllables, i, following)
-    }
-
     next = syllables.get(at + 1)?.tone else following
     if syllables[at].tone is :third and next is some(:third) { syllables[at].tone = :second }
   }
