@@ -12,3 +12,16 @@
 4. A word that can be divided into legal syllables is converted, and loses no letter.
 5. A word that can't be is left unchanged and reported, and whatever lies between words is left unchanged too.
 6. A tone changes only when I ask for spoken tones, and then only a third tone before another third, which becomes a second.
+
+## Other rules
+- A word is a run of Latin letters and digits, with any apostrophes inside it. A hyphen ends a word. A number on its own isn't a word, but `2027nian2` is one, and is unreadable.
+- A tone number or an apostrophe ends a syllable. Otherwise the division with the fewest apostrophes wins, then the one with the fewest syllables, and then the one whose early syllables are longest. So `fangan` is fan-gan, and `xian` is one syllable.
+- Curly apostrophes are read, and straight ones are written. One that isn't needed is dropped, so `ni3'hao3` becomes `nǐhǎo`.
+- A mark on the wrong vowel is moved, and doesn't show a boundary, so `haǒ` is `hǎo` and `xīan` is `xiān`. A breve (ă) is read as a third tone.
+- A syllable with both a mark and a number is unreadable, even if they agree.
+- ü is always written as `ü`, except after j, q, x and y, where it's `u`.
+- `u:` means ü only after l, n, j, q, x or y, and before a letter or a digit. If that word also has a tone mark (`chūqu:nǐ`), or a 5 or a 0 before the colon (`lu5:ni3`), it's unreadable, since the colon could be punctuation.
+- The suffix -r is part of its syllable, so `na3r5` comes back as `nar3`, and `e2r5` as `er2`.
+- The interjections m, n, ng, hm, hng and ê, and an r with no tone (`na3 r5`), are legal only as whole words.
+- Third tones affect each other across spaces or a lone hyphen, but not across other punctuation, a tab, a line break, a number or an unreadable word. The tone changes of 一 and 不 aren't shown.
+- Converted words are in Unicode's composed form (NFC), whichever form they were typed in.
