@@ -76,7 +76,7 @@ test "a colon that isn't part of a ü is punctuation" {
 }
 
 test "a word whose colon could be either is unreadable" {
-  word = each("chūqu:nǐ", "lu5:ni5", "jv0:3", "ju\u{308}5:3")
+  word = each("chūqu:nǐ", "lu5:ni5", "jv0:3", "ju\u{308}5:3", "nu:5:ni3", "ju:5:ni5", "lv:ni3")
   expect to_marks(word) == Conversion { text: word, unreadable: [word] }
 }
 

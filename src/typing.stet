@@ -44,7 +44,7 @@ pub fn read_letters(word: Str) -> List<TypedLetter>? {
 pub fn takes_colon(before: Str) -> Bool {
   ending = unicode.nfd(before.last_bytes(longest_ending.size)).lower_ascii()
   letters = ending.trim_end_chars(neutral_digits)
-  ["u", "uu", "v", "u\u{308}"].any(vowel => {
+  ["u", "uu", "u:", "v", "u\u{308}"].any(vowel => {
     letters.strip_suffix(vowel)?.bytes.last() is some('l' | 'n' | 'j' | 'q' | 'x' | 'y')
   })
 }

@@ -56,18 +56,59 @@ test "every pair of unmarked syllables keeps its boundary" {
 type ToneNumber = Int where 1 <= it <= 5
 type Case = lower | title | upper
 
-table Gap | text: Str {
-  space   | " "
-  hyphen  | "-"
-  colon   | ": "
-  stop    | "。\n"
+table Gap    | text: Str {
+  space      | " "
+  hyphen     | "-"
+  colon      | ": "
+  bare_colon | ":"
+  quote      | "’ "
+  stop       | "。\n"
 }
 
-data Drawn { pick: u16, has_suffix: Bool, tone: ToneNumber, case: Case }
+table Umlaut | text: Str {
+  composed   | "ü"
+  decomposed | "u\u{308}"
+  v          | "v"
+  colon      | "u:"
+  doubled    | "uu"
+}
 
-fn Drawn.numbered(self) -> Text {
+// Few syllables have the sound ü, or a u that could be taken for it, so they're drawn more often.
+const spellings_with_u: List<Text> = spellings.filter(spelling => {
+  spelling.char_list() is ['l' | 'n' | 'j' | 'q' | 'x' | 'y', 'u' | 'ü', ..]
+})
+
+data Drawn {
+  pick: u16,
+  has_u: Bool,
+  umlaut: Umlaut?,
+  has_suffix: Bool,
+  tone: ToneNumber,
+  case: Case,
+}
+
+fn Drawn.stem(self) -> Text {
   // Generated numbers tend to be small, so a prime spreads them over the whole list.
-  stem = spellings[Int(@pick) * 101 % spellings.size]
+  choices = if @has_u { spellings_with_u } else { spellings }
+  choices[Int(@pick) * 101 % choices.size]
+}
+
+fn Drawn.standard(self) -> Text { @numbered(@stem()) }
+
+fn Drawn.typed(self) -> Text {
+  umlaut = @umlaut else return @standard()
+  vowel = if @stem().bytes is ['j' | 'q' | 'x' | 'y', 'u', ..] { "u" } else { "ü" }
+  @numbered(@stem().replace(vowel, umlaut.text))
+}
+
+// A colon that comes straight after one of these isn't taken for punctuation.
+fn Drawn.takes_colon(self) -> Bool {
+  @tone == 5
+    and not @has_suffix
+    and @stem() is "lu" | "nu" | "lü" | "nü" | "ju" | "qu" | "xu" | "yu"
+}
+
+fn Drawn.numbered(self, stem: Str) -> Text {
   letters = if @has_suffix { with_suffix(stem) } else { stem }
   cased = match @case {
     :lower => letters
@@ -81,16 +122,34 @@ fn Drawn.numbered(self) -> Text {
 test "a text of any words survives" (words: List<(List<Drawn>, Gap)>) {
   var typed = "", standard = ""
   for (drawn, gap) in words {
-    syllables = drawn.map(each => each.numbered())
-    typed.add(syllables.join("") + gap.text)
-    standard.add(standard_word(syllables) + gap.text)
+    // The next test has the colons that would make a word unreadable.
+    is_ambiguous = gap is :bare_colon and drawn.last() is some(last) and last.takes_colon()
+    between = if is_ambiguous { Gap.colon.text } else { gap.text }
+    typed.add(drawn.map(each => each.typed()).join("") + between)
+    standard.add(standard_word(drawn.map(each => each.standard())) + between)
   }
 
   expect_round_trip(typed, standard)
 }
 
+test "a bare colon after a numbered u or ü is kept, however that's typed" {
+  umlaut: Umlaut? = each(none, :composed, :decomposed, :v, :colon, :doubled)
+  (has_suffix, tone, case) = (each(false, true), each(1..=5), each(Case.all))
+  for pick in 0..spellings_with_u.size {
+    drawn = Drawn { pick: u16(pick), has_u: true, umlaut, has_suffix, tone, case }
+    for next in ["ni3", "a5"] {
+      typed = "{drawn.typed()}:{next}"
+      if drawn.takes_colon() {
+        expect to_marks(typed) == pinyin.Conversion { text: typed, unreadable: [typed] }
+      } else {
+        expect_round_trip(typed, "{drawn.standard()}:{next}")
+      }
+    }
+  }
+}
+
 // Careless typing is made of these, which were chosen because each can be read in several ways.
-const letter_fragments = "a,e,o,i,u,v,ü,ê,n,g,r,m,h,j,Lu,xi,an,ǎ,è"
+const letter_fragments = "a,e,o,i,u,v,ü,ê,n,g,r,m,h,j,Lu,xi,an,ǎ,è,nu:,qv,yuu"
 const other_fragments = "1,3,5,0,7,',’,:, ,-,\u{301},\u{308},好"
 
 const fragments: List<Text> =
@@ -116,6 +175,16 @@ test "every run of three fragments reads the same after any conversion" {
     for second in fragments {
       for third in fragments { expect_consistent("{first}{second}{third}") }
     }
+  }
+}
+
+// Whether a colon ends a word depends on as many as five characters before it.
+test "every run of six characters around a colon reads the same after any conversion" {
+  set_time_limit(120s)
+  var runs: List<Text> = ["l", "J"]
+  for _ in 1..6 {
+    runs = runs.flat_map(run => "uvü:53a'".char_list().map(char => "{run}{char}"))
+    for run in runs { expect_consistent(run) }
   }
 }
 
