@@ -33,11 +33,12 @@ pub fn to_numbers(text: Str, tones: Tones = :written, neutral: NeutralTone = :bl
 }
 
 fn convert(text: Str, tones: Tones, style: Style) -> Conversion {
-  var all = read_pieces(text)
+  chars = text.char_list()
+  var all = read_pieces(chars)
   if tones is :spoken { sandhi.apply(edit all) }
 
   Conversion {
-    text: all.map(piece => piece.spelled(style)).join(""),
+    text: Text.from_chars(all.flat_map(piece => piece.spelled(style))),
     unreadable: unreadable_words(all),
   }
 }

@@ -1,8 +1,8 @@
 import ./typing
 
 fn divided(word: Str) -> Text? {
-  syllables = try divide(try typing.read_letters(word))
-  syllables.map(syllable => syllable.with_number(:blank)).join(" ")
+  syllables = try divide(try typing.read_letters(word.char_list()))
+  syllables.map(syllable => Text.from_chars(syllable.with_number(:blank))).join(" ")
 }
 
 test divided {

@@ -1,18 +1,19 @@
 // Cuts a text into words and what lies between them, reads each word, and writes each piece back.
 
 import unicode
+import ./accents { is_accent, is_latin_letter }
 import ./division
 import ./syllable { Style, Syllable, spell_word }
 import ./typing
 
-pub data Piece { typed: Str, kind: Kind }
+pub data Piece { typed: [Char], kind: Kind }
 
 // `other` is anything that isn't a word: spaces, punctuation, numbers and other scripts.
 pub type Kind = pinyin(List<Syllable>) | unreadable | other
 
-pub fn read_pieces(text: Str) -> List<Piece> {
+pub fn read_pieces(text: [Char]) -> List<Piece> {
   // No text is lost, repeated or moved.
-  claim result.flat_map(piece => piece.typed.bytes) == text.bytes
+  claim result.flat_map(piece => piece.typed) == text
 
   var pieces = List<Piece>(), start = 0
   while start < text.size {
@@ -25,7 +26,7 @@ pub fn read_pieces(text: Str) -> List<Piece> {
   pieces
 }
 
-pub fn Piece.spelled(self, style: Style) -> Text {
+pub fn Piece.spelled(self, style: Style) -> List<Char> {
   // Whatever isn't pinyin is left unchanged.
   claim if @kind is :unreadable | :other { result == @typed }
 
@@ -35,50 +36,48 @@ pub fn Piece.spelled(self, style: Style) -> Text {
 pub fn unreadable_words(pieces: [Piece]) -> List<Text> {
   claim result.size == pieces.count(piece => piece.kind is :unreadable)
   claim every piece in pieces {
-    if piece.kind is :unreadable { result.any(word => word == piece.typed) }
+    if piece.kind is :unreadable { result.any(word => word.char_list() == piece.typed) }
   }
 
   var words = List<Text>()
   for piece in pieces {
-    if piece.kind is :unreadable { words.push(piece.typed) }
+    if piece.kind is :unreadable { words.push(Text.from_chars(piece.typed)) }
   }
 
   words
 }
 
-fn classify(typed: Str) -> Kind {
-  if not typed.chars.any(is_latin_letter) { return :other }
+fn classify(typed: [Char]) -> Kind {
+  if not typed.any(is_latin_letter) { return :other }
   letters = typing.read_letters(typed) else return :unreadable
   syllables = division.divide(letters) else return :unreadable
   :pinyin(syllables)
 }
 
 // Returns the size of the word, or of the gap between words, that the text starts with.
-fn piece_size(text: Str) -> Int {
-  (gap, _) = unicode.split_prefix_where(text, char => not is_letter_or_digit(char))
-  if not gap.is_empty() { return gap.size }
+fn piece_size(text: [Char]) -> Int {
+  require not text.is_empty()
 
-  for (at, char) in unicode.char_indices(text) {
-    if is_letter_or_digit(char) or is_accent(char) { continue }
-    if not joins(text[..at], char, text[at + char.utf8_size()..]) { return at }
+  is_word = is_letter_or_digit(text[0])
+  for at in 1..text.size {
+    goes_on = if is_word { is_in_word(text, at) } else { not is_letter_or_digit(text[at]) }
+    if not goes_on { return at }
   }
 
   text.size
 }
 
-// Whether a sign is inside a word. At the end of one, an apostrophe or a colon is punctuation.
-fn joins(before: Str, sign: Char, after: Str) -> Bool {
-  next = after.chars.first() else return false
-  if not is_letter_or_digit(next) { return false }
-  typing.is_apostrophe(sign) or (sign == ':' and typing.takes_colon(before))
+// Whether a character belongs to the word before it. At the end of a word, an apostrophe or a colon
+// is punctuation.
+fn is_in_word(text: [Char], at: Int) -> Bool {
+  require 0 <= at < text.size
+
+  char = text[at]
+  if is_letter_or_digit(char) or is_accent(char) { return true }
+  if not (at + 1 < text.size and is_letter_or_digit(text[at + 1])) { return false }
+  typing.is_apostrophe(char) or (char == ':' and typing.takes_colon(text[..at]))
 }
 
 // This takes in more than pinyin uses, so that "mañana" is one unreadable word, and not the two
 // readable ones on either side of its ñ.
 fn is_letter_or_digit(char: Char) -> Bool { is_latin_letter(char) or unicode.is_digit(char) }
-
-fn is_latin_letter(char: Char) -> Bool {
-  unicode.is_letter(char) and unicode.script(char) is :latin
-}
-
-fn is_accent(char: Char) -> Bool { char is '\u{300}'..='\u{36f}' }

@@ -1,10 +1,11 @@
 // Shows pinyin in brackets, and unreadable words in angle brackets.
 fn outline(text: Str) -> Text {
-  read_pieces(text)
+  chars = text.char_list()
+  read_pieces(chars)
     .map(piece => match piece.kind {
-      :pinyin(_) => "[{piece.typed}]"
-      :unreadable => "<{piece.typed}>"
-      :other => "{piece.typed}"
+      :pinyin(_) => "[{Text.from_chars(piece.typed)}]"
+      :unreadable => "<{Text.from_chars(piece.typed)}>"
+      :other => "{Text.from_chars(piece.typed)}"
     })
     .join("")
 }

@@ -36,8 +36,8 @@ fn tone_after(all: [Piece], at: Int) -> Tone? {
 }
 
 // Tabs and line breaks are pauses, since they separate the fields and entries of a word list.
-fn is_pause(gap: Str) -> Bool {
-  gap != "-" and gap.chars.any(char => unicode.category(char) is not :space_separator)
+fn is_pause(gap: [Char]) -> Bool {
+  gap != ['-'] and gap.any(char => unicode.category(char) is not :space_separator)
 }
 
 // The claims above are written in terms of these definitions.

@@ -1,6 +1,6 @@
 // Syllables, and how a word of them is written with tone marks or tone numbers.
 
-import unicode
+import ./accents
 
 pub table Tone | number: Char | mark: Char? {
   first        | '1'          | '\u{304}'
@@ -54,48 +54,44 @@ spec fn openness(letter: Char) -> Int {
   }
 }
 
-pub fn Syllable.with_mark(self) -> Text {
-  mark = @tone.mark else return Text.from_chars(@letters)
+pub fn Syllable.with_mark(self) -> List<Char> {
+  mark = @tone.mark else return @letters
   at = mark_position(@letters) else panic("a syllable with a tone has a vowel, an m or an n")
-  var letters = @letters
-  letters.insert(at + 1, mark)
-  unicode.nfc(Text.from_chars(letters))
+  @letters[..at] + accents.compose(@letters[at], mark) + @letters[at + 1..]
 }
 
-pub fn Syllable.with_number(self, neutral: NeutralTone) -> Text {
-  var text = Text.from_chars(@letters)
-  if @tone is not :neutral or neutral is :five { text.push_char(@tone.number) }
-  text
+pub fn Syllable.with_number(self, neutral: NeutralTone) -> List<Char> {
+  if @tone is :neutral and neutral is :blank { @letters } else { @letters + [@tone.number] }
 }
 
-fn Syllable.spelled(self, style: Style) -> Text {
+fn Syllable.spelled(self, style: Style) -> List<Char> {
   match style {
     :marks => @with_mark()
     :numbers(neutral) => @with_number(neutral)
   }
 }
 
-pub fn spell_word(syllables: [Syllable], style: Style) -> Text {
-  spell_each(syllables, style).join("")
+pub fn spell_word(syllables: [Syllable], style: Style) -> List<Char> {
+  spell_each(syllables, style).join([])
 }
 
-fn spell_each(syllables: [Syllable], style: Style) -> List<Text> {
+fn spell_each(syllables: [Syllable], style: Style) -> List<List<Char>> {
   // Each syllable is written once, in order. An apostrophe precedes exactly those inside the word
   // that start with a, e or o.
   claim result.size == syllables.size
   claim every at, syllable in syllables {
     result[at]
       == if at > 0 and syllable.letters[0] is 'a' | 'e' | 'o' | 'A' | 'E' | 'O' {
-        "'" + syllable.spelled(style)
+        ['\''] + syllable.spelled(style)
       } else {
         syllable.spelled(style)
       }
   }
 
-  var parts = List<Text>()
+  var parts = List<List<Char>>()
   for at, syllable in syllables {
     part = syllable.spelled(style)
-    parts.push(if at > 0 and needs_apostrophe(syllable.letters[0]) { "'" + part } else { part })
+    parts.push(if at > 0 and needs_apostrophe(syllable.letters[0]) { ['\''] + part } else { part })
   }
 
   parts

@@ -1,5 +1,5 @@
 fn marked(letters: Str, tone: Tone) -> Text {
-  Syllable { letters: letters.char_list(), tone }.with_mark()
+  Text.from_chars(Syllable { letters: letters.char_list(), tone }.with_mark())
 }
 
 test marked {
@@ -24,7 +24,7 @@ test marked {
 }
 
 fn numbered(letters: Str, tone: Tone, neutral: NeutralTone) -> Text {
-  Syllable { letters: letters.char_list(), tone }.with_number(neutral)
+  Text.from_chars(Syllable { letters: letters.char_list(), tone }.with_number(neutral))
 }
 
 test numbered {

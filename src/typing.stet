@@ -1,11 +1,11 @@
 // Reads a word as it was typed, in either style, and attaches each tone and apostrophe to a letter.
 // It knows nothing about where syllables begin.
 
-import unicode
+import ./accents { decompose }
 import ./syllable { Tone }
 
-const neutral_digits = ascii_set("05")
-const longest_ending = "lu\u{308}5"  // `takes_colon` needs to see no more of a word than this.
+// `takes_colon` needs to see no more of a word than this many characters, as in "lu:5".
+const longest_ending = 4
 
 // A letter, with the mark that's on it, and the number and the apostrophe that follow it.
 pub data TypedLetter {
@@ -19,9 +19,9 @@ pub data TypedLetter {
 pub fn is_apostrophe(char: Char) -> Bool { char is '\'' | '’' | '‘' | 'ʼ' }
 
 // Returns none if the word has something that pinyin never does, such as "ñ" or the number 7.
-pub fn read_letters(word: Str) -> List<TypedLetter>? {
+pub fn read_letters(word: [Char]) -> List<TypedLetter>? {
   var letters = List<TypedLetter>()
-  for char in unicode.nfd(word).chars {
+  for char in decompose(word) {
     if char is 'a'..='z' | 'A'..='Z' and not is_second_u(letters, char) {
       letters.push(TypedLetter { letter: intended_letter(char) })
     } else {
@@ -41,12 +41,14 @@ pub fn read_letters(word: Str) -> List<TypedLetter>? {
 //
 // This is also true of each ending that a conversion can turn into such a u, as it does "lu5" and
 // "jv". Otherwise "lu5:ni5" would become "lu:ni", and that would read back as "lüni".
-pub fn takes_colon(before: Str) -> Bool {
-  ending = unicode.nfd(before.last_bytes(longest_ending.size)).lower_ascii()
-  letters = ending.trim_end_chars(neutral_digits)
-  ["u", "uu", "u:", "v", "u\u{308}"].any(vowel => {
-    letters.strip_suffix(vowel)?.bytes.last() is some('l' | 'n' | 'j' | 'q' | 'x' | 'y')
-  })
+pub fn takes_colon(before: [Char]) -> Bool {
+  var ending = decompose(before.last_items(longest_ending)).map(char => char.lower_ascii())
+  if ending.last() is some('0' | '5') { _ = ending.pop() }
+  match ending {
+    [.., 'l' | 'n' | 'j' | 'q' | 'x' | 'y', 'u' | 'v'] => true
+    [.., 'l' | 'n' | 'j' | 'q' | 'x' | 'y', 'u', 'u' | ':' | '\u{308}'] => true
+    else => false
+  }
 }
 
 // Pinyin has no v, so keyboards use that key for ü.
