@@ -1,7 +1,6 @@
 // Divides a word's letters into legal syllables.
 
-import unicode
-import ./inventory
+import ./inventory { is_legal }
 import ./syllable { Syllable, Tone, is_vowel, mark_position, needs_apostrophe }
 import ./typing { TypedLetter }
 
@@ -52,8 +51,10 @@ fn best_plan(word: [TypedLetter], start: Int, plans: [Plan?]) -> Plan? {
   for last in start..min(start + inventory.max_letters, word.size) {
     invariant if best is some(plan) { leads_to_end(plan.first, word, start) }
     invariant if best is none {
-      every stop in start + 1..last + 1 {
-        not (read_syllable(word, start, stop) is not none and can_divide(word, stop))
+      every first: Syllable {
+        not (start + first.letters.size <= last
+          and is_read_at(first, word, start)
+          and can_divide(word, start + first.letters.size))
       }
     }
 
@@ -72,6 +73,13 @@ fn best_plan(word: [TypedLetter], start: Int, plans: [Plan?]) -> Plan? {
 fn read_syllable(word: [TypedLetter], start: Int, end: Int) -> Syllable? {
   require 0 <= start < end <= word.size
   claim if result is some(found) { is_legal(found, end - start == word.size) }
+  claim if result is some(found) { spells(word[start..end], found) }
+  claim every wanted: Syllable {
+    if is_legal(wanted, end - start == word.size) and spells(word[start..end], wanted) {
+      result == some(wanted)
+    }
+  }
+
   claim if result is some(found) { keeps_letters(found, word[start..end]) }
   claim if result is some(found) { keeps_tone(found, word[start..end]) }
 
@@ -85,16 +93,7 @@ fn read_syllable(word: [TypedLetter], start: Int, end: Int) -> Syllable? {
   if marked is some(at) and not may_be_marked(letters, at) { return none }
 
   syllable = Syllable { letters, tone }
-  if is_legal(syllable, is_whole_word: typed.size == word.size) { syllable } else { none }
-}
-
-fn is_legal(syllable: Syllable, is_whole_word: Bool) -> Bool {
-  spelling = unicode.lower(Text.from_chars(syllable.letters))
-  if inventory.is_syllable(spelling) { return true }
-
-  // Dictionaries that put spaces between syllables write the suffix -r apart, as in "na3 r5".
-  is_lone_suffix = spelling == "r" and syllable.tone is :neutral
-  is_whole_word and (is_lone_suffix or inventory.is_interjection(spelling))
+  if inventory.allows(syllable, is_whole_word: typed.size == word.size) { syllable } else { none }
 }
 
 // A mark on the wrong vowel, as in "gùi", still says which tone was meant.
@@ -105,6 +104,8 @@ fn may_be_marked(letters: [Char], at: Int) -> Bool {
 // The sound ü is spelled u after j, q, x and y, where it can't be mistaken. People often leave its
 // dots off "lüe" and "nüe" for the same reason, but the standard keeps them there.
 fn with_standard_umlaut(take letters: List<Char>) -> List<Char> {
+  claim result == standard_spelling(letters)
+
   match letters.map(letter => letter.lower_ascii()) {
     ['j' | 'q' | 'x' | 'y', 'ü' | 'Ü', ..] => letters[1] = if letters[1] == 'ü' { 'u' } else { 'U' }
     ['l' | 'n', 'u', 'e', ..] => letters[1] = if letters[1] == 'u' { 'ü' } else { 'Ü' }
@@ -116,6 +117,8 @@ fn with_standard_umlaut(take letters: List<Char>) -> List<Char> {
 
 // The suffix -r may be typed after the tone number, so "na3r" and "na3r5" both mean "nar3".
 fn has_r_after_number(typed: [TypedLetter]) -> Bool {
+  claim result == (stem_size(typed) < typed.size)
+
   [.., stem_end, suffix] = typed else return false
   is_toneless_r = suffix.letter is 'r' | 'R' and suffix.number is none | some(:neutral)
   is_toneless_r and stem_end.number is not none and not stem_end.has_apostrophe
@@ -128,22 +131,82 @@ fn has_boundary_inside(typed: [TypedLetter]) -> Bool {
 // Returns none if the letters have more than one tone. A mark and a number are two even if they
 // agree, since the 4 in "dì4" may be the number four.
 fn only_tone(typed: [TypedLetter]) -> Tone? {
-  match typed.filter_map(each => each.mark) + typed.filter_map(each => each.number) {
-    [] => :neutral
-    [tone] => tone
+  claim if result is some(tone) { has_only_tone(typed, tone) }
+  claim every tone: Tone {
+    if has_only_tone(typed, tone) { result == some(tone) }
+  }
+
+  at = typed.find_where(has_tone) else return :neutral
+  if typed[at + 1..].any(has_tone) { return none }
+  match (typed[at].mark, typed[at].number) {
+    (some(tone), none) | (none, some(tone)) => tone
     else => none
   }
 }
 
+fn has_tone(typed: TypedLetter) -> Bool { typed.mark is not none or typed.number is not none }
+
 // The claims above are written in terms of these definitions.
+
+// Whether the letters are one of the ways to type the syllable.
+pub spec fn spells(typed: [TypedLetter], syllable: Syllable) -> Bool {
+  opaque
+
+  claim if result { typed.size == syllable.letters.size }
+
+  stem = typed[..stem_size(typed)]
+  syllable.letters == standard_spelling(typed.map(each => each.letter))
+    and has_only_tone(stem, syllable.tone)
+    and every at in 0..stem.size - 1 { typed[at].number is none and not typed[at].has_apostrophe }
+    and every at, each in typed {
+      each.mark is none or is_vowel(syllable.letters[at]) or mark_position(syllable.letters) == at
+    }
+}
+
+// The number of letters, leaving out a toneless suffix -r that comes after the tone number.
+spec fn stem_size(typed: [TypedLetter]) -> Int {
+  if typed is [.., before, last]
+      and before.number is not none
+      and not before.has_apostrophe
+      and last.letter is 'r' | 'R'
+      and last.number is none | some(:neutral) {
+    typed.size - 1
+  } else {
+    typed.size
+  }
+}
+
+spec fn standard_spelling(letters: [Char]) -> [Char] {
+  claim result.size == letters.size
+
+  match letters {
+    ['j' | 'q' | 'x' | 'y' | 'J' | 'Q' | 'X' | 'Y', 'ü', ..] => letters.with_item_at(1, 'u')
+    ['j' | 'q' | 'x' | 'y' | 'J' | 'Q' | 'X' | 'Y', 'Ü', ..] => letters.with_item_at(1, 'U')
+    ['l' | 'n' | 'L' | 'N', 'u', 'e' | 'E', ..] => letters.with_item_at(1, 'ü')
+    ['l' | 'n' | 'L' | 'N', 'U', 'e' | 'E', ..] => letters.with_item_at(1, 'Ü')
+    else => letters
+  }
+}
+
+// Whether the tone is typed once, as a mark or a number, and no other is. A neutral tone needn't be
+// typed at all.
+spec fn has_only_tone(typed: [TypedLetter], tone: Tone) -> Bool {
+  (tone is :neutral and every each in typed { is_bare(each) }) or any at, each in typed {
+    ((each.mark == some(tone) and each.number is none)
+        or (each.number == some(tone) and each.mark is none))
+      and every other in 0..typed.size { other == at or is_bare(typed[other]) }
+  }
+}
+
+spec fn is_bare(typed: TypedLetter) -> Bool { typed.mark is none and typed.number is none }
 
 // Whether there's any way to cut the letters from `start` on into syllables.
 spec fn can_divide(word: [TypedLetter], start: Int) -> Bool {
   decreases word.size - start
 
   if not (0 <= start < word.size) { return start == word.size }
-  any end in start + 1..min(start + inventory.max_letters, word.size) + 1 {
-    read_syllable(word, start, end) is not none and can_divide(word, end)
+  any first: Syllable {
+    is_read_at(first, word, start) and can_divide(word, start + first.letters.size)
   }
 }
 
@@ -156,7 +219,9 @@ spec fn covers(syllables: [Syllable], word: [TypedLetter], end: Int) -> Bool {
 
 spec fn is_read_at(syllable: Syllable, word: [TypedLetter], start: Int) -> Bool {
   end = start + syllable.letters.size
-  0 <= start < end <= word.size and read_syllable(word, start, end) == some(syllable)
+  0 <= start < end <= word.size
+    and is_legal(syllable, end - start == word.size)
+    and spells(word[start..end], syllable)
 }
 
 spec fn leads_to_end(first: Syllable, word: [TypedLetter], start: Int) -> Bool {

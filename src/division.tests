@@ -46,7 +46,7 @@ fn all_divisions(letters: Str) -> List<List<Text>> {
 
   var divisions = List<List<Text>>()
   for size in reverse 1..letters.size + 1 {
-    if not inventory.is_syllable(letters[..size]) { continue }
+    if not inventory.is_syllable(letters[..size].char_list()) { continue }
     first: List<Text> = [letters[..size]]
     for rest in all_divisions(letters[size..]) { divisions.push(first + rest) }
   }

@@ -1,5 +1,7 @@
 // The legal syllables of Standard Mandarin, in lower case and without their tones.
 
+import ./syllable { Syllable, is_vowel }
+
 // There's a row for each initial. A few are colloquial or used only in Taiwan, such as "biang" and
 // "yai", but dictionaries list them.
 const chart = """
@@ -37,11 +39,48 @@ pub const syllables: Set<Text> = Set.of(chart.words().map(word => "{word}"))
 // The size of the longest syllables, such as "chuangr".
 pub const max_letters = 7
 
+// The build stops if the chart has a syllable that doesn't fit this.
+type Spelling = List<Char> where it.size <= max_letters and it.any(is_vowel)
+
 // Any syllable in the chart but "er" may take the suffix -r (erhua), as in "nǎr".
-pub fn is_syllable(spelling: Str) -> Bool {
-  syllables.has(spelling)
-    or (spelling.strip_suffix("r") is some(stem) and stem != "er" and syllables.has(stem))
-}
+const spellings: Set<Spelling> = Set.of(
+  syllables.keys()
+    .flat_map(stem => if stem == "er" { List.filled(1, stem) } else { [stem, stem + "r"] })
+    .map(text => Spelling(text.char_list()))
+)
+
+pub fn is_syllable(spelling: List<Char>) -> Bool { spellings.has(spelling) }
 
 // These are legal only as whole words. Inside one, "a1n5" would become "ān" and lose a syllable.
-pub fn is_interjection(spelling: Str) -> Bool { spelling is "m" | "n" | "ng" | "hm" | "hng" | "ê" }
+fn is_interjection(spelling: [Char]) -> Bool {
+  spelling is ['m'] | ['n'] | ['n', 'g'] | ['h', 'm'] | ['h', 'n', 'g'] | ['ê']
+}
+
+pub fn allows(syllable: Syllable, is_whole_word: Bool) -> Bool {
+  claim result == is_legal(syllable, is_whole_word)
+
+  spelling = syllable.letters.map(lower)
+  if is_syllable(spelling) { return true }
+
+  // Dictionaries that put spaces between syllables write the suffix -r apart, as in "na3 r5".
+  is_lone_suffix = spelling == ['r'] and syllable.tone is :neutral
+  is_whole_word and (is_lone_suffix or is_interjection(spelling))
+}
+
+pub table lower(letter: Char) -> Char {
+  'Ü'  => 'ü'
+  'Ê'  => 'ê'
+  else => letter.lower_ascii()
+}
+
+// The claims of other modules are written in terms of this definition.
+pub spec fn is_legal(syllable: Syllable, is_whole_word: Bool) -> Bool {
+  opaque
+
+  claim if result { syllable.letters.size <= max_letters }
+
+  spelling = syllable.letters.map(lower)
+  is_word_only = spelling is ['m' | 'n' | 'ê'] | ['n', 'g'] | ['h', 'm'] | ['h', 'n', 'g']
+    or (spelling is ['r'] and syllable.tone is :neutral)
+  spellings.has(spelling) or (is_whole_word and is_word_only)
+}

@@ -1,4 +1,6 @@
-test is_syllable {
+fn is_listed(spelling: Str) -> Bool { is_syllable(spelling.char_list()) }
+
+test is_listed {
   "a"      => true
   "zhuang" => true
   "lüe"    => true
