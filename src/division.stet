@@ -1,5 +1,7 @@
 // Divides a word's letters into legal syllables.
 
+part proofs/division
+
 import ./inventory { is_legal }
 import ./syllable { Syllable, Tone, is_vowel, mark_position, needs_apostrophe }
 import ./typing { TypedLetter }
@@ -7,7 +9,7 @@ import ./typing { TypedLetter }
 // The best way to divide the letters from some position to the end of the word.
 type Plan { first: Syllable, cost: Cost }
 
-// The number of syllables that need an apostrophe, and then the number of syllables in all.
+// The number of apostrophes that have to be added, and then the number of syllables in all.
 type Cost = (Int, Int)
 
 // Returns none if there's no way to divide the word.
@@ -16,21 +18,27 @@ type Cost = (Int, Int)
 // have typed them. So "fangan" is fan-gan, and "xian" is one syllable. It has to look ahead to the
 // end of the word, since the longest first syllable can be a dead end, as "ban" is in "banü".
 pub fn divide(word: [TypedLetter]) -> List<Syllable>? {
-  claim (result is not none) == can_divide(word, 0)
-  claim if result is some(found) { covers(found, word, word.size) }
+  claim (result is not none) == can_divide(word)
+  claim if result is some(found) { is_best_division(found, word) }
 
   var plans = List<Plan?>.filled(word.size, none)
   for start in reverse 0..word.size {
-    // Each later position has a plan exactly when the rest of the word can be divided from there.
-    invariant every at in start..word.size { is_right(plans[at], word, at) }
+    invariant plans.size == word.size
+      and every at in start..word.size { is_right(plans[at], word, at, plans) }
 
+    spec before = plans
     plans[start] = best_plan(word, start, plans)
+    prove every at in start..word.size { is_right(plans[at], word, at, plans) } by {
+      only_later_plans_matter(plans[at], word, at, before, plans)
+    }
   }
+
+  proof plans_are_best(plans, word)
 
   var syllables = List<Syllable>(), start = 0
   while start < word.size {
-    invariant 0 <= start <= word.size and covers(syllables, word, start)
-    invariant can_divide(word, start) == can_divide(word, 0)
+    invariant 0 <= start <= word.size and syllables + planned(plans, start) == planned(plans, 0)
+    invariant reaches_end(plans, start) == reaches_end(plans, 0)
 
     plan = try plans[start]
     syllables.push(plan.first)
@@ -42,21 +50,13 @@ pub fn divide(word: [TypedLetter]) -> List<Syllable>? {
 
 // Extends the plans for the later positions by one syllable. The longer syllable wins a tie.
 fn best_plan(word: [TypedLetter], start: Int, plans: [Plan?]) -> Plan? {
-  proved require 0 <= start < word.size and plans.size == word.size
-  proved require every at in start + 1..word.size { is_right(plans[at], word, at) }
-  claim is_right(result, word, start)
+  require 0 <= start < word.size and plans.size == word.size
+  claim is_right(result, word, start, plans)
 
   var best: Plan? = none
-  own_apostrophes = if needs_apostrophe(word[start].letter) { 1 } else { 0 }
+  own_apostrophes = if lacks_apostrophe(word, start) { 1 } else { 0 }
   for last in start..min(start + inventory.max_letters, word.size) {
-    invariant if best is some(plan) { leads_to_end(plan.first, word, start) }
-    invariant if best is none {
-      every first: Syllable {
-        not (start + first.letters.size <= last
-          and is_read_at(first, word, start)
-          and can_divide(word, start + first.letters.size))
-      }
-    }
+    invariant is_best_up_to(best, word, start, plans, last)
 
     end = last + 1
     (apostrophes, count) = if end == word.size { (0, 0) } else { plans[end]?.cost else continue }
@@ -67,6 +67,13 @@ fn best_plan(word: [TypedLetter], start: Int, plans: [Plan?]) -> Plan? {
   }
 
   best
+}
+
+// Whether a syllable that started here would need an apostrophe that wasn't typed.
+fn lacks_apostrophe(word: [TypedLetter], start: Int) -> Bool {
+  require 0 <= start < word.size
+
+  start > 0 and needs_apostrophe(word[start].letter) and not word[start - 1].has_apostrophe
 }
 
 // Returns none unless the letters from `start` up to `end` are exactly one legal syllable.
@@ -148,6 +155,54 @@ fn has_tone(typed: TypedLetter) -> Bool { typed.mark is not none or typed.number
 
 // The claims above are written in terms of these definitions.
 
+pub spec fn can_divide(word: [TypedLetter]) -> Bool {
+  any syllables: List<Syllable> { is_division(syllables, word, 0) }
+}
+
+// No other division has fewer apostrophes to add, or as few and fewer syllables.
+pub spec fn is_best_division(syllables: [Syllable], word: [TypedLetter]) -> Bool {
+  is_division(syllables, word, 0) and every other: List<Syllable> {
+    if is_division(other, word, 0) {
+      is_no_worse(cost_of(syllables, word, 0), cost_of(other, word, 0))
+    }
+  }
+}
+
+// Whether the letters from `start` on spell these legal syllables, with none skipped or left over.
+pub spec fn is_division(syllables: [Syllable], word: [TypedLetter], start: Int) -> Bool {
+  first = syllables.first() else return start == word.size
+  is_read_at(first, word, start) and is_division(syllables[1..], word, start + first.letters.size)
+}
+
+pub spec fn is_read_at(syllable: Syllable, word: [TypedLetter], start: Int) -> Bool {
+  end = start + syllable.letters.size
+  0 <= start < end <= word.size
+    and is_legal(syllable, end - start == word.size)
+    and spells(word[start..end], syllable)
+}
+
+spec fn is_no_worse(a: (Int, Int), b: (Int, Int)) -> Bool {
+  a.0 < b.0 or (a.0 == b.0 and a.1 <= b.1)
+}
+
+spec fn cost_of(syllables: [Syllable], word: [TypedLetter], start: Int) -> (Int, Int) {
+  (missing_apostrophes(syllables, word, start), syllables.size)
+}
+
+pub spec fn missing_apostrophes(syllables: [Syllable], word: [TypedLetter], start: Int) -> Int {
+  claim result >= 0
+
+  first = syllables.first() else return 0
+  missing_at(word, start) + missing_apostrophes(syllables[1..], word, start + first.letters.size)
+}
+
+pub spec fn missing_at(word: [TypedLetter], start: Int) -> Int {
+  is_missing = 0 < start < word.size
+    and word[start].letter is 'a' | 'e' | 'o' | 'A' | 'E' | 'O'
+    and not word[start - 1].has_apostrophe
+  if is_missing { 1 } else { 0 }
+}
+
 // Whether the letters are one of the ways to type the syllable.
 pub spec fn spells(typed: [TypedLetter], syllable: Syllable) -> Bool {
   opaque
@@ -199,44 +254,6 @@ spec fn has_only_tone(typed: [TypedLetter], tone: Tone) -> Bool {
 }
 
 spec fn is_bare(typed: TypedLetter) -> Bool { typed.mark is none and typed.number is none }
-
-// Whether there's any way to cut the letters from `start` on into syllables.
-spec fn can_divide(word: [TypedLetter], start: Int) -> Bool {
-  decreases word.size - start
-
-  if not (0 <= start < word.size) { return start == word.size }
-  any first: Syllable {
-    is_read_at(first, word, start) and can_divide(word, start + first.letters.size)
-  }
-}
-
-// Whether the syllables are read from the letters up to `end`, with none skipped or used twice.
-spec fn covers(syllables: [Syllable], word: [TypedLetter], end: Int) -> Bool {
-  last = syllables.last() else return end == 0
-  start = end - last.letters.size
-  is_read_at(last, word, start) and covers(syllables[..syllables.size - 1], word, start)
-}
-
-spec fn is_read_at(syllable: Syllable, word: [TypedLetter], start: Int) -> Bool {
-  end = start + syllable.letters.size
-  0 <= start < end <= word.size
-    and is_legal(syllable, end - start == word.size)
-    and spells(word[start..end], syllable)
-}
-
-spec fn leads_to_end(first: Syllable, word: [TypedLetter], start: Int) -> Bool {
-  is_read_at(first, word, start)
-    and can_divide(word, start)
-    and can_divide(word, start + first.letters.size)
-}
-
-spec fn is_right(plan: Plan?, word: [TypedLetter], start: Int) -> Bool {
-  if plan is some(found) {
-    leads_to_end(found.first, word, start)
-  } else {
-    not can_divide(word, start)
-  }
-}
 
 // Every letter is as it was typed, except that a u may gain or lose its dots.
 spec fn keeps_letters(syllable: Syllable, typed: [TypedLetter]) -> Bool {
