@@ -5,6 +5,8 @@
 
 pub module
 
+must not panic
+
 import ./src/pieces { read_pieces, unreadable_words }
 import ./src/sandhi
 import ./src/syllable { Style }
@@ -25,10 +27,18 @@ pub data Conversion {
 }
 
 // Writes the text with tone marks, so that "Xi1an1" becomes "Xī'ān".
-pub fn to_marks(text: Str, tones: Tones = :written) -> Conversion { convert(text, tones, :marks) }
+pub fn to_marks(text: Str, tones: Tones = :written) -> Conversion {
+  claim never panics
+  claim terminates
+
+  convert(text, tones, :marks)
+}
 
 // Writes the text with tone numbers, so that "nǐhǎo" becomes "ni3hao3".
 pub fn to_numbers(text: Str, tones: Tones = :written, neutral: NeutralTone = :blank) -> Conversion {
+  claim never panics
+  claim terminates
+
   convert(text, tones, :numbers(neutral))
 }
 

@@ -13,8 +13,7 @@ const last_decomposed = '\u{212b}'
 const decompositions: Map<Char, Parts> = list_decompositions()
 
 // One character that stands for a letter and an accent.
-type Composition { letter: Char, accent: Char, char: Char }
-  where is_latin_letter(char) and decompose([char]) == decompose([letter, accent])
+type Composition { letter: Char, accent: Char, char: Char } where stands_for(char, letter, accent)
 
 const compositions: List<Composition> = list_compositions("iaeouüêmnIAEOUÜÊMN")
 
@@ -60,9 +59,13 @@ fn list_compositions(letters: Str) -> List<Composition> {
   for letter in letters.chars {
     for accent in "\u{304}\u{301}\u{30c}\u{300}".chars {
       char = unicode.compose_chars(letter, accent) else continue
-      found.push(Composition { letter, accent, char })
+      if stands_for(char, letter, accent) { found.push(Composition { letter, accent, char }) }
     }
   }
 
   found
+}
+
+fn stands_for(char: Char, letter: Char, accent: Char) -> Bool {
+  is_latin_letter(char) and decompose([char]) == decompose([letter, accent])
 }

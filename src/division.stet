@@ -3,7 +3,7 @@
 part proofs/division
 
 import ./inventory { is_legal }
-import ./syllable { Syllable, Tone, is_vowel, mark_position, needs_apostrophe }
+import ./syllable { Syllable, Tone, can_show, is_vowel, mark_position, needs_apostrophe }
 import ./typing { TypedLetter }
 
 // The best way to divide the letters from some position to the end of the word.
@@ -51,6 +51,7 @@ pub fn divide(word: [TypedLetter]) -> List<Syllable>? {
 // Extends the plans for the later positions by one syllable. The longer syllable wins a tie.
 fn best_plan(word: [TypedLetter], start: Int, plans: [Plan?]) -> Plan? {
   require 0 <= start < word.size and plans.size == word.size
+  proved require every at in start + 1..word.size { is_right(plans[at], word, at, plans) }
   claim is_right(result, word, start, plans)
 
   var best: Plan? = none
@@ -79,10 +80,14 @@ fn lacks_apostrophe(word: [TypedLetter], start: Int) -> Bool {
 // Returns none unless the letters from `start` up to `end` are exactly one legal syllable.
 fn read_syllable(word: [TypedLetter], start: Int, end: Int) -> Syllable? {
   require 0 <= start < end <= word.size
-  claim if result is some(found) { is_legal(found, end - start == word.size) }
+  claim if result is some(found) {
+    is_legal(found.letters, found.tone, end - start == word.size)
+  }
+
   claim if result is some(found) { spells(word[start..end], found) }
   claim every wanted: Syllable {
-    if is_legal(wanted, end - start == word.size) and spells(word[start..end], wanted) {
+    if is_legal(wanted.letters, wanted.tone, end - start == word.size)
+        and spells(word[start..end], wanted) {
       result == some(wanted)
     }
   }
@@ -96,21 +101,25 @@ fn read_syllable(word: [TypedLetter], start: Int, end: Int) -> Syllable? {
 
   tone = try only_tone(toned)
   letters = with_standard_umlaut(typed.map(each => each.letter))
+  if not can_show(tone, letters) { return none }
   marked = typed.find_where(each => each.mark is not none)
   if marked is some(at) and not may_be_marked(letters, at) { return none }
 
-  syllable = Syllable { letters, tone }
-  if inventory.allows(syllable, is_whole_word: typed.size == word.size) { syllable } else { none }
+  if not inventory.allows(letters, tone, is_whole_word: typed.size == word.size) { return none }
+  Syllable { letters, tone }
 }
 
 // A mark on the wrong vowel, as in "gùi", still says which tone was meant.
 fn may_be_marked(letters: [Char], at: Int) -> Bool {
+  require 0 <= at < letters.size
+
   is_vowel(letters[at]) or mark_position(letters) == at
 }
 
 // The sound ü is spelled u after j, q, x and y, where it can't be mistaken. People often leave its
 // dots off "lüe" and "nüe" for the same reason, but the standard keeps them there.
 fn with_standard_umlaut(take letters: List<Char>) -> List<Char> {
+  claim result.size == letters.size
   claim result == standard_spelling(letters)
 
   match letters.map(letter => letter.lower_ascii()) {
@@ -132,6 +141,8 @@ fn has_r_after_number(typed: [TypedLetter]) -> Bool {
 }
 
 fn has_boundary_inside(typed: [TypedLetter]) -> Bool {
+  require not typed.is_empty()
+
   typed[..typed.size - 1].any(each => each.has_apostrophe or each.number is not none)
 }
 
@@ -177,7 +188,7 @@ pub spec fn is_division(syllables: [Syllable], word: [TypedLetter], start: Int) 
 pub spec fn is_read_at(syllable: Syllable, word: [TypedLetter], start: Int) -> Bool {
   end = start + syllable.letters.size
   0 <= start < end <= word.size
-    and is_legal(syllable, end - start == word.size)
+    and is_legal(syllable.letters, syllable.tone, end - start == word.size)
     and spells(word[start..end], syllable)
 }
 

@@ -1,6 +1,6 @@
 // The legal syllables of Standard Mandarin, in lower case and without their tones.
 
-import ./syllable { Syllable, is_vowel }
+import ./syllable { Tone, can_take_mark, is_vowel }
 
 // There's a row for each initial. A few are colloquial or used only in Taiwan, such as "biang" and
 // "yai", but dictionaries list them.
@@ -56,14 +56,14 @@ fn is_interjection(spelling: [Char]) -> Bool {
   spelling is ['m'] | ['n'] | ['n', 'g'] | ['h', 'm'] | ['h', 'n', 'g'] | ['ê']
 }
 
-pub fn allows(syllable: Syllable, is_whole_word: Bool) -> Bool {
-  claim result == is_legal(syllable, is_whole_word)
+pub fn allows(letters: [Char], tone: Tone, is_whole_word: Bool) -> Bool {
+  claim result == is_legal(letters, tone, is_whole_word)
 
-  spelling = syllable.letters.map(lower)
+  spelling = letters.map(lower)
   if is_syllable(spelling) { return true }
 
   // Dictionaries that put spaces between syllables write the suffix -r apart, as in "na3 r5".
-  is_lone_suffix = spelling == ['r'] and syllable.tone is :neutral
+  is_lone_suffix = spelling == ['r'] and tone is :neutral
   is_whole_word and (is_lone_suffix or is_interjection(spelling))
 }
 
@@ -74,13 +74,14 @@ pub table lower(letter: Char) -> Char {
 }
 
 // The claims of other modules are written in terms of this definition.
-pub spec fn is_legal(syllable: Syllable, is_whole_word: Bool) -> Bool {
+pub spec fn is_legal(letters: [Char], tone: Tone, is_whole_word: Bool) -> Bool {
   opaque
 
-  claim if result { syllable.letters.size <= max_letters }
+  claim if result { 1 <= letters.size <= max_letters }
+  claim if result { tone is :neutral or letters.any(can_take_mark) }
 
-  spelling = syllable.letters.map(lower)
+  spelling = letters.map(lower)
   is_word_only = spelling is ['m' | 'n' | 'ê'] | ['n', 'g'] | ['h', 'm'] | ['h', 'n', 'g']
-    or (spelling is ['r'] and syllable.tone is :neutral)
+    or (spelling is ['r'] and tone is :neutral)
   spellings.has(spelling) or (is_whole_word and is_word_only)
 }

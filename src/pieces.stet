@@ -57,6 +57,7 @@ fn classify(typed: [Char]) -> Kind {
 // Returns the size of the word, or of the gap between words, that the text starts with.
 fn piece_size(text: [Char]) -> Int {
   require not text.is_empty()
+  claim 1 <= result <= text.size
 
   is_word = is_letter_or_digit(text[0])
   for at in 1..text.size {

@@ -30,6 +30,8 @@ fn apply_to_word(edit syllables: [Syllable], following: Tone?) {
 
 // Returns the first tone of the next word, if that's spoken without a pause.
 fn tone_after(all: [Piece], at: Int) -> Tone? {
+  require 0 <= at < all.size
+
   [gap, word, ..] = all[at + 1..] else return none
   :pinyin(syllables) = word.kind else return none
   if is_pause(gap.typed) { none } else { syllables.first()?.tone }

@@ -11,7 +11,8 @@ pub table Tone | number: Char | mark: Char? {
 }
 
 // The letters are in the case that they were typed in, and have no tone mark.
-pub data Syllable { letters: List<Char>, tone: Tone } where not letters.is_empty()
+pub data Syllable { letters: List<Char>, tone: Tone }
+  where not letters.is_empty() and can_show(tone, letters)
 
 pub type Style = marks | numbers(NeutralTone)
 
@@ -22,12 +23,21 @@ pub fn is_vowel(letter: Char) -> Bool {
   letter.lower_ascii() is 'a' | 'e' | 'i' | 'o' | 'u' | 'ü' | 'Ü' | 'ê' | 'Ê'
 }
 
+pub fn can_show(tone: Tone, letters: [Char]) -> Bool {
+  tone is :neutral or letters.any(can_take_mark)
+}
+
+pub fn can_take_mark(letter: Char) -> Bool { is_vowel(letter) or letter is 'm' | 'M' | 'n' | 'N' }
+
 // Whether a syllable inside a word needs an apostrophe if it starts with this letter.
 pub fn needs_apostrophe(letter: Char) -> Bool { letter.lower_ascii() is 'a' | 'e' | 'o' }
 
 // Returns the index of the letter that takes the tone mark. That's a vowel, except in interjections
 // such as "ńg".
 pub fn mark_position(letters: [Char]) -> Int? {
+  claim (result is not none) == letters.any(can_take_mark)
+  claim if result is some(at) { 0 <= at < letters.size and can_take_mark(letters[at]) }
+
   // The mark is on an a if there is one, or else on an e or an o, or else on the last vowel.
   claim if letters.any(is_vowel) {
     result is some(at) and is_vowel(letters[at]) and every other, letter in letters {
@@ -56,7 +66,7 @@ spec fn openness(letter: Char) -> Int {
 
 pub fn Syllable.with_mark(self) -> List<Char> {
   mark = @tone.mark else return @letters
-  at = mark_position(@letters) else panic("a syllable with a tone has a vowel, an m or an n")
+  at = mark_position(@letters) else never
   @letters[..at] + accents.compose(@letters[at], mark) + @letters[at + 1..]
 }
 

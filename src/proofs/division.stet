@@ -40,6 +40,7 @@ spec fn is_best_up_to(
   (if plan is some(found) {
     is_read_at(found.first, word, start)
       and reaches_end(plans, start + found.first.letters.size)
+      and 0 <= found.cost.0 <= found.cost.1 <= word.size - start
       and found.cost == cost_through(word, start, start + found.first.letters.size, plans)
   })
     and every first: Syllable {
