@@ -1,6 +1,6 @@
 // Syllables, and how a word of them is written with tone marks or tone numbers.
 
-import ./accents
+import ./accents { compose, composed, decomposed }
 
 pub table Tone | number: Char | mark: Char? {
   first        | '1'          | '\u{304}'
@@ -35,6 +35,8 @@ pub fn needs_apostrophe(letter: Char) -> Bool { letter.lower_ascii() is 'a' | 'e
 // Returns the index of the letter that takes the tone mark. That's a vowel, except in interjections
 // such as "ńg".
 pub fn mark_position(letters: [Char]) -> Int? {
+  claim never panics
+  claim terminates
   claim (result is not none) == letters.any(can_take_mark)
   claim if result is some(at) { 0 <= at < letters.size and can_take_mark(letters[at]) }
 
@@ -65,9 +67,16 @@ spec fn openness(letter: Char) -> Int {
 }
 
 pub fn Syllable.with_mark(self) -> List<Char> {
+  // Apart from how accents are encoded, all that's new is the tone's mark on the chosen letter.
+  claim if @tone is not :neutral and mark_position(@letters) is some(at) {
+    decomposed(result)
+      == decomposed(@letters[..at + 1]) + accent_of(@tone) + decomposed(@letters[at + 1..])
+  }
+
+  proof accents.parts_of_pinyin()
   mark = @tone.mark else return @letters
   at = mark_position(@letters) else never
-  @letters[..at] + accents.compose(@letters[at], mark) + @letters[at + 1..]
+  @letters[..at] + compose(@letters[at], mark) + @letters[at + 1..]
 }
 
 pub fn Syllable.with_number(self, neutral: NeutralTone) -> List<Char> {
@@ -75,6 +84,8 @@ pub fn Syllable.with_number(self, neutral: NeutralTone) -> List<Char> {
 }
 
 fn Syllable.spelled(self, style: Style) -> List<Char> {
+  claim result == written(self, style)
+
   match style {
     :marks => @with_mark()
     :numbers(neutral) => @with_number(neutral)
@@ -82,27 +93,60 @@ fn Syllable.spelled(self, style: Style) -> List<Char> {
 }
 
 pub fn spell_word(syllables: [Syllable], style: Style) -> List<Char> {
-  spell_each(syllables, style).join([])
+  claim result == written_word(syllables, style)
+
+  var word = List<Char>()
+  for at, syllable in syllables {
+    invariant word + written_word(syllables[at..], style) == written_word(syllables, style)
+
+    word.append(syllable.spelled(style))
+    if syllables.get(at + 1) is some(next) and needs_apostrophe(next.letters[0]) { word.push('\'') }
+  }
+
+  word
 }
 
-fn spell_each(syllables: [Syllable], style: Style) -> List<List<Char>> {
-  // Each syllable is written once, in order. An apostrophe precedes exactly those inside the word
-  // that start with a, e or o.
-  claim result.size == syllables.size
-  claim every at, syllable in syllables {
-    result[at]
-      == if at > 0 and syllable.letters[0] is 'a' | 'e' | 'o' | 'A' | 'E' | 'O' {
-        ['\''] + syllable.spelled(style)
-      } else {
-        syllable.spelled(style)
-      }
-  }
+// The claims above are written in terms of these definitions.
 
-  var parts = List<List<Char>>()
-  for at, syllable in syllables {
-    part = syllable.spelled(style)
-    parts.push(if at > 0 and needs_apostrophe(syllable.letters[0]) { ['\''] + part } else { part })
-  }
+// Each syllable is written once, in order. An apostrophe precedes exactly those inside the word
+// that start with a, e or o.
+pub spec fn written_word(syllables: [Syllable], style: Style) -> [Char] {
+  first = syllables.first() else return []
+  apostrophe: [Char] = if starts_with_a_e_or_o(syllables[1..]) { ['\''] } else { [] }
+  written(first, style) + apostrophe + written_word(syllables[1..], style)
+}
 
-  parts
+pub spec fn starts_with_a_e_or_o(syllables: [Syllable]) -> Bool {
+  syllables.first() is some(first) and first.letters[0] is 'a' | 'e' | 'o' | 'A' | 'E' | 'O'
+}
+
+pub spec fn written(syllable: Syllable, style: Style) -> [Char] {
+  opaque
+
+  letters = syllable.letters
+  if syllable.tone is :neutral and style != :numbers(:five) { return letters }
+  if style is :numbers(_) { return letters + [digit_of(syllable.tone)] }
+  at = mark_position(letters) else return letters
+  letters[..at] + composed(letters[at], accent_of(syllable.tone)[0]) + letters[at + 1..]
+}
+
+pub spec fn digit_of(tone: Tone) -> Char {
+  match tone {
+    :first => '1'
+    :second => '2'
+    :third => '3'
+    :fourth => '4'
+    :neutral => '5'
+  }
+}
+
+// These are the accents of ā, á, ǎ and à.
+pub spec fn accent_of(tone: Tone) -> [Char] {
+  match tone {
+    :first => ['\u{304}']
+    :second => ['\u{301}']
+    :third => ['\u{30c}']
+    :fourth => ['\u{300}']
+    :neutral => []
+  }
 }
