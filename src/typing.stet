@@ -1,7 +1,7 @@
 // Reads a word as it was typed, in either style, and attaches each tone and apostrophe to a letter.
 // It knows nothing about where syllables begin.
 
-import ./accents { decompose }
+import ./accents { decompose, decomposed }
 import ./syllable { Tone }
 
 // `takes_colon` needs to see no more of a word than this many characters, as in "lu:5".
@@ -20,8 +20,14 @@ pub fn is_apostrophe(char: Char) -> Bool { char is '\'' | '’' | '‘' | 'ʼ' }
 
 // Returns none if the word has something that pinyin never does, such as "ñ" or the number 7.
 pub fn read_letters(word: [Char]) -> List<TypedLetter>? {
+  claim result == letters_of(word)
+
+  keys = decompose(word)
   var letters = List<TypedLetter>()
-  for char in decompose(word) {
+  for at, char in keys {
+    invariant typed_by(keys[..at]) == some(letters)
+
+    proof next_key(keys, at)
     if char is 'a'..='z' | 'A'..='Z' and not is_second_u(letters, char) {
       letters.push(TypedLetter { letter: intended_letter(char) })
     } else {
@@ -33,6 +39,9 @@ pub fn read_letters(word: [Char]) -> List<TypedLetter>? {
   // Someone who can type tone marks can type ü, so the colon in "chūqu:nǐ" is likely to be
   // punctuation, which would be lost.
   if word.has(':') and letters.any(each => each.mark is not none) { return none }
+
+  // An apostrophe belongs between two letters.
+  if letters.last() is some(last) and last.has_apostrophe { return none }
 
   letters
 }
@@ -65,6 +74,8 @@ fn is_second_u(letters: [TypedLetter], char: Char) -> Bool {
 
 // Returns none if `sign`, which isn't a letter of its own, can't come next.
 fn TypedLetter.followed_by(self, sign: Char) -> TypedLetter? {
+  claim result == with_sign(self, sign)
+
   if @has_apostrophe { return none }
   if is_apostrophe(sign) { return TypedLetter { ..self, has_apostrophe: true } }
 
@@ -103,4 +114,81 @@ table accented(letter: Char, sign: Char) -> Char? {
   'e' | '\u{302}'                      => 'ê'
   'E' | '\u{302}'                      => 'Ê'
   _   | _                              => none
+}
+
+// The claims above are written in terms of these definitions.
+
+pub spec fn letters_of(word: [Char]) -> [TypedLetter]? {
+  letters = try typed_by(decomposed(word))
+  mixes_styles = word.has(':') and any each in letters { each.mark is not none }
+  if mixes_styles or (letters.last() is some(last) and last.has_apostrophe) {
+    none
+  } else {
+    letters
+  }
+}
+
+// What some keys type, where each accent is a key of its own.
+pub spec fn typed_by(keys: [Char]) -> [TypedLetter]? {
+  claim if result is some(letters) { letters.size <= keys.size }
+
+  key = keys.last() else return some([])
+  with_key(try typed_by(keys[..keys.size - 1]), key)
+}
+
+pub spec fn with_key(letters: [TypedLetter], key: Char) -> [TypedLetter]? {
+  follows_u = letters.last() is some(previous) and previous.letter is 'u' | 'U'
+  match key {
+    'v' => letters + [TypedLetter { letter: 'ü' }]
+    'V' => letters + [TypedLetter { letter: 'Ü' }]
+    'a'..='z' | 'A'..='Z' if not (follows_u and key is 'u' | 'U') =>
+      letters + [TypedLetter { letter: key }]
+    else => {
+      last = try letters.last()
+      letters[..letters.size - 1] + [try with_sign(last, key)]
+    }
+  }
+}
+
+// A letter's accents come first, then its number, and then its apostrophe. None comes twice.
+pub spec fn with_sign(typed: TypedLetter, sign: Char) -> TypedLetter? {
+  is_open = typed.number is none and not typed.has_apostrophe
+  if sign is '\'' | '’' | '‘' | 'ʼ' and not typed.has_apostrophe {
+    return TypedLetter { ..typed, has_apostrophe: true }
+  }
+
+  if not is_open { return none }
+  match (typed.letter, typed.mark, sign) {
+    (_, _, '1') => TypedLetter { ..typed, number: :first }
+    (_, _, '2') => TypedLetter { ..typed, number: :second }
+    (_, _, '3') => TypedLetter { ..typed, number: :third }
+    (_, _, '4') => TypedLetter { ..typed, number: :fourth }
+    (_, _, '5' | '0') => TypedLetter { ..typed, number: :neutral }
+    (_, none, '\u{304}') => TypedLetter { ..typed, mark: :first }
+    (_, none, '\u{301}') => TypedLetter { ..typed, mark: :second }
+    (_, none, '\u{30c}' | '\u{306}') => TypedLetter { ..typed, mark: :third }
+    (_, none, '\u{300}') => TypedLetter { ..typed, mark: :fourth }
+    ('u', _, '\u{308}' | ':' | 'u' | 'U') => TypedLetter { ..typed, letter: 'ü' }
+    ('U', _, '\u{308}' | ':' | 'u' | 'U') => TypedLetter { ..typed, letter: 'Ü' }
+    ('e', _, '\u{302}') => TypedLetter { ..typed, letter: 'ê' }
+    ('E', _, '\u{302}') => TypedLetter { ..typed, letter: 'Ê' }
+    else => none
+  }
+}
+
+// Once a key is refused, so is the whole word.
+proof fn next_key(keys: [Char], at: Int) {
+  require 0 <= at < keys.size
+  decreases keys.size - at
+  claim if typed_by(keys[..at]) is some(letters) {
+    typed_by(keys[..at + 1]) == with_key(letters, keys[at])
+  }
+
+  claim if typed_by(keys[..at]) is none or typed_by(keys[..at + 1]) is none {
+    typed_by(keys) is none
+  }
+
+  prove keys[..at + 1][..at] == keys[..at]
+
+  if at + 1 < keys.size { next_key(keys, at + 1) }
 }

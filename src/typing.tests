@@ -12,6 +12,6 @@ test "a marked ü is one letter, however its accents are encoded" {
 }
 
 test "signs that pinyin doesn't have, or that are out of place, are refused" {
-  word = each("ña", "ä", "ß", "a6", "a12", "3ge", "a'1", "a''a", "ǎ\u{301}", "a1\u{301}")
+  word = each("ña", "ä", "ß", "a6", "a12", "3ge", "a'1", "a''a", "a'", "ǎ\u{301}", "a1\u{301}")
   expect read_letters(word.char_list()) is none
 }
