@@ -7,7 +7,7 @@ pub module
 
 must not panic
 
-import ./src/pieces { read_pieces, unreadable_words }
+import ./src/pieces { cut, is_unreadable, read_pieces, unreadable_words }
 import ./src/sandhi
 import ./src/syllable { Style }
 
@@ -28,6 +28,7 @@ pub data Conversion {
 
 // Writes the text with tone marks, so that "Xi1an1" becomes "Xī'ān".
 pub fn to_marks(text: Str, tones: Tones = :written) -> Conversion {
+  claim reports_unreadable_words(result, text)
   claim never panics
   claim terminates
 
@@ -36,6 +37,7 @@ pub fn to_marks(text: Str, tones: Tones = :written) -> Conversion {
 
 // Writes the text with tone numbers, so that "nǐhǎo" becomes "ni3hao3".
 pub fn to_numbers(text: Str, tones: Tones = :written, neutral: NeutralTone = :blank) -> Conversion {
+  claim reports_unreadable_words(result, text)
   claim never panics
   claim terminates
 
@@ -43,12 +45,35 @@ pub fn to_numbers(text: Str, tones: Tones = :written, neutral: NeutralTone = :bl
 }
 
 fn convert(text: Str, tones: Tones, style: Style) -> Conversion {
+  claim reports_unreadable_words(result, text)
+
   chars = text.char_list()
   var all = read_pieces(chars)
+  spec given = all
   if tones is :spoken { sandhi.apply(edit all) }
+  prove every at, piece in all {
+    piece.typed == given[at].typed and (piece.kind is :unreadable) == is_unreadable(piece.typed)
+  }
+
+  prove all.map(piece => piece.typed) == cut(chars)
+  proof unreadable_pieces(all)
 
   Conversion {
     text: Text.from_chars(all.flat_map(piece => piece.spelled(style))),
     unreadable: unreadable_words(all),
   }
+}
+
+// The claims above are written in terms of these definitions.
+
+// The words that are reported are exactly those that can't be divided, in order.
+spec fn reports_unreadable_words(conversion: Conversion, text: Str) -> Bool {
+  conversion.unreadable.map(word => word.char_list())
+    == cut(text.char_list()).filter(piece => is_unreadable(piece))
+}
+
+proof fn unreadable_pieces(all: [pieces.Piece]) {
+  require every piece in all { (piece.kind is :unreadable) == is_unreadable(piece.typed) }
+  claim all.filter(piece => piece.kind is :unreadable).map(piece => piece.typed)
+    == all.map(piece => piece.typed).filter(piece => is_unreadable(piece))
 }

@@ -1,10 +1,10 @@
 // Cuts a text into words and what lies between them, reads each word, and writes each piece back.
 
 import unicode
-import ./accents { is_accent, is_latin_letter }
-import ./division
-import ./syllable { Style, Syllable, spell_word }
-import ./typing
+import ./accents { decomposed, is_accent, is_latin_letter }
+import ./division { can_divide, is_best_division }
+import ./syllable { Style, Syllable, spell_word, written_word }
+import ./typing { ends_like_u, letters_of }
 
 pub data Piece { typed: [Char], kind: Kind }
 
@@ -14,9 +14,15 @@ pub type Kind = pinyin(List<Syllable>) | unreadable | other
 pub fn read_pieces(text: [Char]) -> List<Piece> {
   // No text is lost, repeated or moved.
   claim result.flat_map(piece => piece.typed) == text
+  claim result.map(piece => piece.typed) == cut(text)
+  claim every piece in result { is_kind_of(piece.kind, piece.typed) }
 
   var pieces = List<Piece>(), start = 0
   while start < text.size {
+    invariant 0 <= start <= text.size and pieces.flat_map(piece => piece.typed) == text[..start]
+    invariant pieces.map(piece => piece.typed) + cut(text[start..]) == cut(text)
+    invariant every piece in pieces { is_kind_of(piece.kind, piece.typed) }
+
     end = start + piece_size(text[start..])
     typed = text[start..end]
     pieces.push(Piece { typed, kind: classify(typed) })
@@ -29,15 +35,14 @@ pub fn read_pieces(text: [Char]) -> List<Piece> {
 pub fn Piece.spelled(self, style: Style) -> List<Char> {
   // Whatever isn't pinyin is left unchanged.
   claim if @kind is :unreadable | :other { result == @typed }
+  claim result == written_piece(self, style)
 
   if @kind is :pinyin(syllables) { spell_word(syllables, style) } else { @typed }
 }
 
 pub fn unreadable_words(pieces: [Piece]) -> List<Text> {
-  claim result.size == pieces.count(piece => piece.kind is :unreadable)
-  claim every piece in pieces {
-    if piece.kind is :unreadable { result.any(word => word.char_list() == piece.typed) }
-  }
+  claim result.map(word => word.char_list())
+    == pieces.filter(piece => piece.kind is :unreadable).map(piece => piece.typed)
 
   var words = List<Text>()
   for piece in pieces {
@@ -48,6 +53,8 @@ pub fn unreadable_words(pieces: [Piece]) -> List<Text> {
 }
 
 fn classify(typed: [Char]) -> Kind {
+  claim is_kind_of(result, typed)
+
   if not typed.any(is_latin_letter) { return :other }
   letters = typing.read_letters(typed) else return :unreadable
   syllables = division.divide(letters) else return :unreadable
@@ -58,10 +65,13 @@ fn classify(typed: [Char]) -> Kind {
 fn piece_size(text: [Char]) -> Int {
   require not text.is_empty()
   claim 1 <= result <= text.size
+  claim result == piece_end(text, 1)
 
-  is_word = is_letter_or_digit(text[0])
+  in_word = is_letter_or_digit(text[0])
   for at in 1..text.size {
-    goes_on = if is_word { is_in_word(text, at) } else { not is_letter_or_digit(text[at]) }
+    invariant piece_end(text, at) == piece_end(text, 1)
+
+    goes_on = if in_word { is_in_word(text, at) } else { not is_letter_or_digit(text[at]) }
     if not goes_on { return at }
   }
 
@@ -81,4 +91,65 @@ fn is_in_word(text: [Char], at: Int) -> Bool {
 
 // This takes in more than pinyin uses, so that "mañana" is one unreadable word, and not the two
 // readable ones on either side of its ñ.
-fn is_letter_or_digit(char: Char) -> Bool { is_latin_letter(char) or unicode.is_digit(char) }
+pub fn is_letter_or_digit(char: Char) -> Bool { is_latin_letter(char) or unicode.is_digit(char) }
+
+// The claims above are written in terms of these definitions.
+
+// The words of a text and the gaps between them, in order.
+pub spec fn cut(text: [Char]) -> [[Char]] {
+  decreases text.size
+
+  if text.is_empty() { return [] }
+  end = piece_end(text, 1)
+  [text[..end]] + cut(text[end..])
+}
+
+// Where a text's first piece ends, given that it gets as far as `at`.
+pub spec fn piece_end(text: [Char], at: Int) -> Int {
+  require 1 <= at <= text.size
+  decreases text.size - at
+  claim at <= result <= text.size
+
+  if at < text.size and continues_piece(text, at) { piece_end(text, at + 1) } else { at }
+}
+
+pub spec fn continues_piece(text: [Char], at: Int) -> Bool {
+  require 0 <= at < text.size
+
+  if not starts_word(text) { return not is_letter_or_digit(text[at]) }
+  is_letter_or_digit(text[at]) or match text[at] {
+    '\u{300}'..='\u{36f}' => true
+    '\'' | '’' | '‘' | 'ʼ' => starts_word(text[at + 1..])
+    ':' => starts_word(text[at + 1..]) and ends_like_u(decomposed(text[..at]))
+    else => false
+  }
+}
+
+pub spec fn starts_word(text: [Char]) -> Bool {
+  text.first() is some(char) and is_letter_or_digit(char)
+}
+
+pub spec fn is_kind_of(kind: Kind, typed: [Char]) -> Bool {
+  match kind {
+    :other => not is_word(typed)
+    :unreadable => is_unreadable(typed)
+    :pinyin(syllables) =>
+      is_word(typed) and letters_of(typed) is some(letters) and is_best_division(syllables, letters)
+  }
+}
+
+pub spec fn is_word(piece: [Char]) -> Bool {
+  any char in piece { is_latin_letter(char) }
+}
+
+// Whether a piece is a word that can't be divided into legal syllables.
+pub spec fn is_unreadable(piece: [Char]) -> Bool {
+  is_word(piece) and not (letters_of(piece) is some(letters) and can_divide(letters))
+}
+
+pub spec fn written_piece(piece: Piece, style: Style) -> [Char] {
+  match piece.kind {
+    :pinyin(syllables) => written_word(syllables, style)
+    :unreadable | :other => piece.typed
+  }
+}

@@ -51,6 +51,9 @@ pub fn read_letters(word: [Char]) -> List<TypedLetter>? {
 // This is also true of each ending that a conversion can turn into such a u, as it does "lu5" and
 // "jv". Otherwise "lu5:ni5" would become "lu:ni", and that would read back as "lüni".
 pub fn takes_colon(before: [Char]) -> Bool {
+  claim result == ends_like_u(decomposed(before))
+
+  proof only_ending_matters(before)
   var ending = decompose(before.last_items(longest_ending)).map(char => char.lower_ascii())
   if ending.last() is some('0' | '5') { _ = ending.pop() }
   match ending {
@@ -174,6 +177,33 @@ pub spec fn with_sign(typed: TypedLetter, sign: Char) -> TypedLetter? {
     ('E', _, '\u{302}') => TypedLetter { ..typed, letter: 'Ê' }
     else => none
   }
+}
+
+// Whether the keys end with l, n, j, q, x or y, then a u or any ü, and then at most a neutral tone.
+pub spec fn ends_like_u(keys: [Char]) -> Bool {
+  opaque
+
+  ends_with_u(if keys.last() is some('0' | '5') { keys[..keys.size - 1] } else { keys })
+}
+
+pub spec fn ends_with_u(keys: [Char]) -> Bool {
+  (keys is [.., initial, 'u' | 'U' | 'v' | 'V'] and may_precede_umlaut(initial))
+    or (keys is [.., before, 'u' | 'U', 'u' | 'U' | ':' | '\u{308}'] and may_precede_umlaut(before))
+}
+
+pub spec fn may_precede_umlaut(letter: Char) -> Bool {
+  letter is 'l' | 'n' | 'j' | 'q' | 'x' | 'y' | 'L' | 'N' | 'J' | 'Q' | 'X' | 'Y'
+}
+
+proof fn only_ending_matters(before: [Char]) {
+  spec start = max(before.size - longest_ending, 0)
+  claim ends_like_u(decomposed(before[start..])) == ends_like_u(decomposed(before))
+
+  prove before == before[..start] + before[start..]
+  accents.decomposed_join(before[..start], before[start..])
+  accents.decomposed_is_no_shorter(before[start..])
+  unfold ends_like_u(decomposed(before[start..]))
+  unfold ends_like_u(decomposed(before))
 }
 
 // Once a key is refused, so is the whole word.
