@@ -39,8 +39,8 @@ pub const syllables: Set<Text> = Set.of(chart.words().map(word => "{word}"))
 // The size of the longest syllables, such as "chuangr".
 pub const max_letters = 7
 
-// The build stops if the chart has a syllable that doesn't fit this.
-type Spelling = List<Char> where it.size <= max_letters and it.any(is_vowel)
+// The round trip's proof relies on these facts, and the build stops at a syllable that lacks one.
+type Spelling = List<Char> where it.size <= max_letters and is_standard(it) and has_clear_edges(it)
 
 // Any syllable in the chart but "er" may take the suffix -r (erhua), as in "nǎr".
 const spellings: Set<Spelling> = Set.of(
@@ -73,6 +73,28 @@ pub table lower(letter: Char) -> Char {
   else => letter.lower_ascii()
 }
 
+// Whether reading these letters would leave them as they are, and not take any for a typed ü.
+pub fn is_standard(spelling: [Char]) -> Bool {
+  spelling.all(letter => letter is 'a'..='u' | 'w'..='z' | 'ü' | 'ê')
+    and spelling is not ['j' | 'q' | 'x' | 'y', 'ü', ..] | ['l' | 'n', 'u', 'e', ..] | ['u', ..]
+    and every at in 1..spelling.size { spelling[at - 1] != 'u' or spelling[at] != 'u' }
+}
+
+// Whether a syllable can be told from its neighbors, given an apostrophe before each a, e or o that
+// starts one. Only n, g and r can follow its vowels, and if it starts with one, a vowel comes next.
+pub fn has_clear_edges(spelling: [Char]) -> Bool {
+  first_vowel = spelling.find_where(is_vowel) else return false
+  spelling[0] is not 'i' | 'u' | 'ü' | 'ê'
+    and (spelling[0] is not 'n' | 'g' | 'r' or first_vowel == 1)
+    and every at in first_vowel + 1..spelling.size {
+      if is_vowel(spelling[at]) {
+        is_vowel(spelling[at - 1])
+      } else {
+        spelling[at] is 'n' | 'g' | 'r'
+      }
+    }
+}
+
 // The claims of other modules are written in terms of this definition.
 pub spec fn is_legal(letters: [Char], tone: Tone, is_whole_word: Bool) -> Bool {
   opaque
@@ -84,4 +106,13 @@ pub spec fn is_legal(letters: [Char], tone: Tone, is_whole_word: Bool) -> Bool {
   is_word_only = spelling is ['m' | 'n' | 'ê'] | ['n', 'g'] | ['h', 'm'] | ['h', 'n', 'g']
     or (spelling is ['r'] and tone is :neutral)
   spellings.has(spelling) or (is_whole_word and is_word_only)
+}
+
+pub proof fn shape_of_legal(letters: [Char], tone: Tone, is_whole_word: Bool) {
+  require is_legal(letters, tone, is_whole_word)
+  claim is_standard(letters.map(lower))
+  claim has_clear_edges(letters.map(lower))
+    or (is_whole_word and (letters.size == 1 or not letters.map(lower).any(is_vowel)))
+
+  unfold is_legal(letters, tone, is_whole_word)
 }

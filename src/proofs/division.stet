@@ -108,3 +108,11 @@ proof fn plans_are_best(plans: [Plan?], word: [TypedLetter]) {
     plans_beat(other, plans, word, 0)
   }
 }
+
+pub proof fn spells_only_one(typed: [TypedLetter], a: Syllable, b: Syllable) {
+  require spells(typed, a), spells(typed, b)
+  claim a == b
+
+  unfold spells(typed, a)
+  unfold spells(typed, b)
+}
