@@ -76,8 +76,10 @@ pub table lower(letter: Char) -> Char {
 // Whether reading these letters would leave them as they are, and not take any for a typed ü.
 pub fn is_standard(spelling: [Char]) -> Bool {
   spelling.all(letter => letter is 'a'..='u' | 'w'..='z' | 'ü' | 'ê')
-    and spelling is not ['j' | 'q' | 'x' | 'y', 'ü', ..] | ['l' | 'n', 'u', 'e', ..] | ['u', ..]
-    and every at in 1..spelling.size { spelling[at - 1] != 'u' or spelling[at] != 'u' }
+    and spelling is not ['j' | 'q' | 'x' | 'y', 'ü', ..]
+      | ['l' | 'n', 'u', 'e', ..]
+      | ['u' | 'ü', ..]
+    and every at in 1..spelling.size { spelling[at - 1] != 'u' or spelling[at] is not 'u' | 'ü' }
 }
 
 // Whether a syllable can be told from its neighbors, given an apostrophe before each a, e or o that
