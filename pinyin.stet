@@ -7,7 +7,10 @@ pub module
 
 must not panic
 
-import ./src/pieces { cut, is_unreadable, read_pieces, unreadable_words }
+part proofs/pinyin
+
+import ./src/pieces { Piece, cut, written_piece, is_unreadable, read_pieces, unreadable_words }
+import ./src/round_trip/texts
 import ./src/sandhi
 import ./src/syllable { Style }
 
@@ -28,6 +31,7 @@ pub data Conversion {
 
 // Writes the text with tone marks, so that "Xi1an1" becomes "Xī'ān".
 pub fn to_marks(text: Str, tones: Tones = :written) -> Conversion {
+  claim reads_back(result.text, read_pieces(text.char_list()), tones, :marks)
   claim reports_unreadable_words(result, text)
   claim never panics
   claim terminates
@@ -37,6 +41,7 @@ pub fn to_marks(text: Str, tones: Tones = :written) -> Conversion {
 
 // Writes the text with tone numbers, so that "nǐhǎo" becomes "ni3hao3".
 pub fn to_numbers(text: Str, tones: Tones = :written, neutral: NeutralTone = :blank) -> Conversion {
+  claim reads_back(result.text, read_pieces(text.char_list()), tones, :numbers(neutral))
   claim reports_unreadable_words(result, text)
   claim never panics
   claim terminates
@@ -44,8 +49,22 @@ pub fn to_numbers(text: Str, tones: Tones = :written, neutral: NeutralTone = :bl
   convert(text, tones, :numbers(neutral))
 }
 
+// Converting to marks and back, or to numbers and back, is the same as converting directly.
+pub proof fn round_trip(text: Str, neutral: NeutralTone) {
+  claim to_numbers(to_marks(text).text, :written, neutral) == to_numbers(text, :written, neutral)
+  claim to_marks(to_numbers(text, :written, neutral).text) == to_marks(text)
+
+  converts_alike(text, :marks, :numbers(neutral))
+  converts_alike(text, :numbers(neutral), :marks)
+}
+
 fn convert(text: Str, tones: Tones, style: Style) -> Conversion {
+  claim reads_back(result.text, read_pieces(text.char_list()), tones, style)
   claim reports_unreadable_words(result, text)
+  claim if tones is :written {
+    result.text.char_list()
+      == read_pieces(text.char_list()).flat_map(piece => written_piece(piece, style))
+  }
 
   chars = text.char_list()
   var all = read_pieces(chars)
@@ -58,22 +77,48 @@ fn convert(text: Str, tones: Tones, style: Style) -> Conversion {
   prove all.map(piece => piece.typed) == cut(chars)
   proof unreadable_pieces(all)
 
-  Conversion {
-    text: Text.from_chars(all.flat_map(piece => piece.spelled(style))),
-    unreadable: unreadable_words(all),
+  written = Text.from_chars(all.flat_map(piece => piece.spelled(style)))
+  prove written.char_list() == all.flat_map(piece => written_piece(piece, style))
+  prove every again: List<Piece> {
+    if pieces.is_reading(again, written.char_list()) {
+      keeps_syllables(again, given, tones) and is_spelled_with(again, style)
+    }
+  } by {
+    texts.text_reads_back(chars, given, all, style, again)
   }
+
+  Conversion { text: written, unreadable: unreadable_words(all) }
 }
 
 // The claims above are written in terms of these definitions.
+
+spec fn reads_back(converted: Str, given: [Piece], tones: Tones, style: Style) -> Bool {
+  every again: List<Piece> {
+    if pieces.is_reading(again, converted.char_list()) {
+      keeps_syllables(again, given, tones) and is_spelled_with(again, style)
+    }
+  }
+}
+
+// Both texts have the same syllables, with the same tones unless spoken ones were asked for, and
+// all else in them is the same to the character.
+spec fn keeps_syllables(converted: [Piece], given: [Piece], tones: Tones) -> Bool {
+  converted.size == given.size and every at, piece in converted {
+    match tones {
+      :written => piece.kind == given[at].kind
+        and (piece.kind is :pinyin(_) or piece.typed == given[at].typed)
+      :spoken => sandhi.is_spoken_piece(piece, given, at)
+    }
+  }
+}
+
+// Each word that can be read has its tones in this style, and just the apostrophes that it needs.
+spec fn is_spelled_with(converted: [Piece], style: Style) -> Bool {
+  every piece in converted { piece.typed == written_piece(piece, style) }
+}
 
 // The words that are reported are exactly those that can't be divided, in order.
 spec fn reports_unreadable_words(conversion: Conversion, text: Str) -> Bool {
   conversion.unreadable.map(word => word.char_list())
     == cut(text.char_list()).filter(piece => is_unreadable(piece))
-}
-
-proof fn unreadable_pieces(all: [pieces.Piece]) {
-  require every piece in all { (piece.kind is :unreadable) == is_unreadable(piece.typed) }
-  claim all.filter(piece => piece.kind is :unreadable).map(piece => piece.typed)
-    == all.map(piece => piece.typed).filter(piece => is_unreadable(piece))
 }

@@ -14,8 +14,7 @@ pub type Kind = pinyin(List<Syllable>) | unreadable | other
 pub fn read_pieces(text: [Char]) -> List<Piece> {
   // No text is lost, repeated or moved.
   claim result.flat_map(piece => piece.typed) == text
-  claim result.map(piece => piece.typed) == cut(text)
-  claim every piece in result { is_kind_of(piece.kind, piece.typed) }
+  claim is_reading(result, text)
 
   var pieces = List<Piece>(), start = 0
   while start < text.size {
@@ -94,6 +93,11 @@ fn is_in_word(text: [Char], at: Int) -> Bool {
 pub fn is_letter_or_digit(char: Char) -> Bool { is_latin_letter(char) or unicode.is_digit(char) }
 
 // The claims above are written in terms of these definitions.
+
+pub spec fn is_reading(pieces: [Piece], text: [Char]) -> Bool {
+  pieces.map(piece => piece.typed) == cut(text)
+    and every piece in pieces { is_kind_of(piece.kind, piece.typed) }
+}
 
 // The words of a text and the gaps between them, in order.
 pub spec fn cut(text: [Char]) -> [[Char]] {

@@ -44,7 +44,7 @@ fn is_pause(gap: [Char]) -> Bool {
 
 // The claims above are written in terms of these definitions.
 
-spec fn is_spoken_piece(piece: Piece, original: [Piece], at: Int) -> Bool {
+pub spec fn is_spoken_piece(piece: Piece, original: [Piece], at: Int) -> Bool {
   require 0 <= at < original.size
 
   :pinyin(written) = original[at].kind else return piece == original[at]
@@ -65,7 +65,7 @@ spec fn spoken_tone(written: [Syllable], at: Int, following: Tone?) -> Tone {
 }
 
 // Whether a piece is unchanged, apart from third tones that have become second tones.
-spec fn only_raises_thirds(before: Piece, after: Piece) -> Bool {
+pub spec fn only_raises_thirds(before: Piece, after: Piece) -> Bool {
   if after.typed != before.typed { return false }
   :pinyin(written) = before.kind else return after.kind == before.kind
   after.kind is :pinyin(spoken) and spoken.size == written.size and every at, syllable in written {

@@ -26,7 +26,6 @@ pub proof fn word_reads_back(syllables: [Syllable], style: Style, kind: Kind) {
 
   word = typed_word(syllables, style)
   word_is_written(syllables, style)
-  typed_word_is_clear(syllables, style, word, 0, syllables.size == 1)
   prove division.can_divide(word)
   if kind is :pinyin(chosen) { clear_division_is_chosen(syllables, chosen, word) }
 }
@@ -37,7 +36,9 @@ pub proof fn word_is_written(syllables: [Syllable], style: Style) {
   spec chars = written_word(syllables, style)
   claim is_one_word(chars) and is_word(chars)
   claim letters_of(chars) == some(typed_word(syllables, style))
+  claim is_clear_division(syllables, typed_word(syllables, style), 0)
 
+  typed_word_is_clear(syllables, style, typed_word(syllables, style), 0, syllables.size == 1)
   typed_word_is_shown(syllables, style)
   typed_word_is_writable(syllables, style, syllables.size == 1)
   spelling.letters_read_back(typed_word(syllables, style))

@@ -1,0 +1,57 @@
+// The lemmas for pinyin.stet's claims. Most of the round trip's proof is in src/round_trip/.
+
+part of pinyin
+
+proof fn unreadable_pieces(all: [Piece]) {
+  require every piece in all { (piece.kind is :unreadable) == is_unreadable(piece.typed) }
+  claim all.filter(piece => piece.kind is :unreadable).map(piece => piece.typed)
+    == all.map(piece => piece.typed).filter(piece => is_unreadable(piece))
+}
+
+proof fn converts_alike(text: Str, first: Style, second: Style) {
+  claim convert(convert(text, :written, first).text, :written, second)
+    == convert(text, :written, second)
+
+  between = convert(text, :written, first).text
+  given = read_pieces(text.char_list())
+  again = read_pieces(between.char_list())
+  prove pieces.is_reading(again, between.char_list())
+  prove keeps_syllables(again, given, :written)
+  written_alike(again, given, second)
+  unreadable_pieces(given)
+  unreadable_pieces(again)
+
+  direct = convert(text, :written, second)
+  indirect = convert(between, :written, second)
+  prove indirect.text.char_list() == direct.text.char_list()
+  same_text(indirect.text, direct.text)
+  same_words(indirect.unreadable, direct.unreadable)
+}
+
+proof fn written_alike(again: [Piece], given: [Piece], style: Style) {
+  require keeps_syllables(again, given, :written)
+  claim again.flat_map(piece => written_piece(piece, style))
+    == given.flat_map(piece => written_piece(piece, style))
+  claim again.filter(piece => piece.kind is :unreadable).map(piece => piece.typed)
+    == given.filter(piece => piece.kind is :unreadable).map(piece => piece.typed)
+
+  if not again.is_empty() {
+    written_alike(again[..again.size - 1], given[..given.size - 1], style)
+  }
+}
+
+proof fn same_text(a: Str, b: Str) {
+  require a.char_list() == b.char_list()
+  claim a == b
+}
+
+proof fn same_words(a: [Text], b: [Text]) {
+  require a.map(word => word.char_list()) == b.map(word => word.char_list())
+  claim a == b
+
+  prove a.size == b.size
+  prove every at in 0..a.size { a[at] == b[at] } by {
+    prove a.map(word => word.char_list())[at] == b.map(word => word.char_list())[at]
+    same_text(a[at], b[at])
+  }
+}
