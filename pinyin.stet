@@ -10,6 +10,7 @@ must not panic
 part proofs/pinyin
 
 import ./src/pieces { Piece, cut, written_piece, is_unreadable, read_pieces, unreadable_words }
+import ./src/round_trip/contents { listed }
 import ./src/round_trip/texts
 import ./src/sandhi
 import ./src/syllable { Style }
@@ -32,6 +33,7 @@ pub data Conversion {
 // Writes the text with tone marks, so that "Xi1an1" becomes "Xī'ān".
 pub fn to_marks(text: Str, tones: Tones = :written) -> Conversion {
   claim reads_back(result.text, read_pieces(text.char_list()), tones, :marks)
+  claim keeps_letters_and_tones(result.text, text, tones)
   claim reports_unreadable_words(result, text)
   claim never panics
   claim terminates
@@ -42,6 +44,7 @@ pub fn to_marks(text: Str, tones: Tones = :written) -> Conversion {
 // Writes the text with tone numbers, so that "nǐhǎo" becomes "ni3hao3".
 pub fn to_numbers(text: Str, tones: Tones = :written, neutral: NeutralTone = :blank) -> Conversion {
   claim reads_back(result.text, read_pieces(text.char_list()), tones, :numbers(neutral))
+  claim keeps_letters_and_tones(result.text, text, tones)
   claim reports_unreadable_words(result, text)
   claim never panics
   claim terminates
@@ -60,6 +63,7 @@ pub proof fn round_trip(text: Str, neutral: NeutralTone) {
 
 fn convert(text: Str, tones: Tones, style: Style) -> Conversion {
   claim reads_back(result.text, read_pieces(text.char_list()), tones, style)
+  claim keeps_letters_and_tones(result.text, text, tones)
   claim reports_unreadable_words(result, text)
   claim if tones is :written {
     result.text.char_list()
@@ -86,6 +90,9 @@ fn convert(text: Str, tones: Tones, style: Style) -> Conversion {
   } by {
     texts.text_reads_back(chars, given, all, style, again)
   }
+
+  proof contents.lists_agree(:letters, given, all, style)
+  proof if tones is :written { contents.lists_agree(:tones, given, all, style) }
 
   Conversion { text: written, unreadable: unreadable_words(all) }
 }
@@ -115,6 +122,13 @@ spec fn keeps_syllables(converted: [Piece], given: [Piece], tones: Tones) -> Boo
 // Each word that can be read has its tones in this style, and just the apostrophes that it needs.
 spec fn is_spelled_with(converted: [Piece], style: Style) -> Bool {
   every piece in converted { piece.typed == written_piece(piece, style) }
+}
+
+// No letter but u or v is lost, added or moved, and nor is any tone unless spoken ones are wanted.
+spec fn keeps_letters_and_tones(converted: Str, text: Str, tones: Tones) -> Bool {
+  listed(:letters, converted.char_list()) == listed(:letters, text.char_list())
+    and (tones is :spoken
+      or listed(:tones, converted.char_list()) == listed(:tones, text.char_list()))
 }
 
 // The words that are reported are exactly those that can't be divided, in order.

@@ -62,7 +62,7 @@ spec fn can_replace(spelled: [Char], typed: [Char]) -> Bool {
       and ends_like_u(decomposed(spelled)) == ends_like_u(decomposed(typed)))
 }
 
-proof fn piece_can_be_replaced(given: Piece, changed: Piece, style: Style) {
+pub proof fn piece_can_be_replaced(given: Piece, changed: Piece, style: Style) {
   require is_kind_of(given.kind, given.typed), only_raises_thirds(given, changed)
   claim can_replace(written_piece(changed, style), given.typed)
   claim if changed.kind is :pinyin(syllables) { is_legal_word(syllables) }
