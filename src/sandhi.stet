@@ -31,6 +31,7 @@ fn apply_to_word(edit syllables: [Syllable], following: Tone?) {
 // Returns the first tone of the next word, if that's spoken without a pause.
 fn tone_after(all: [Piece], at: Int) -> Tone? {
   require 0 <= at < all.size
+  claim result == next_tone_heard(all, at)
 
   [gap, word, ..] = all[at + 1..] else return none
   :pinyin(syllables) = word.kind else return none
@@ -48,7 +49,17 @@ pub spec fn is_spoken_piece(piece: Piece, original: [Piece], at: Int) -> Bool {
   require 0 <= at < original.size
 
   :pinyin(written) = original[at].kind else return piece == original[at]
-  piece.kind is :pinyin(spoken) and is_spoken_form(spoken, written, tone_after(original, at))
+  piece.kind is :pinyin(spoken) and is_spoken_form(spoken, written, next_tone_heard(original, at))
+}
+
+// Two words are spoken together if there's only a hyphen between them, or only spaces.
+spec fn next_tone_heard(all: [Piece], at: Int) -> Tone? {
+  require 0 <= at
+
+  if at + 2 >= all.size { return none }
+  gap = all[at + 1].typed
+  is_joined = gap == ['-'] or every char in gap { unicode.category(char) is :space_separator }
+  if is_joined and all[at + 2].kind is :pinyin([first, ..]) { first.tone } else { none }
 }
 
 spec fn is_spoken_form(spoken: [Syllable], written: [Syllable], following: Tone?) -> Bool {
