@@ -74,11 +74,7 @@ fn convert(text: Str, tones: Tones, style: Style) -> Conversion {
   var all = read_pieces(chars)
   spec given = all
   if tones is :spoken { sandhi.apply(edit all) }
-  prove every at, piece in all {
-    piece.typed == given[at].typed and (piece.kind is :unreadable) == is_unreadable(piece.typed)
-  }
 
-  prove all.map(piece => piece.typed) == cut(chars)
   proof unreadable_pieces(all)
 
   written = Text.from_chars(all.flat_map(piece => piece.spelled(style)))

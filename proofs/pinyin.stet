@@ -16,14 +16,11 @@ proof fn converts_alike(text: Str, first: Style, second: Style) {
   given = read_pieces(text.char_list())
   again = read_pieces(between.char_list())
   prove pieces.is_reading(again, between.char_list())
-  prove keeps_syllables(again, given, :written)
   written_alike(again, given, second)
-  unreadable_pieces(given)
   unreadable_pieces(again)
 
   direct = convert(text, :written, second)
   indirect = convert(between, :written, second)
-  prove indirect.text.char_list() == direct.text.char_list()
   same_text(indirect.text, direct.text)
   same_words(indirect.unreadable, direct.unreadable)
 }
@@ -49,9 +46,5 @@ proof fn same_words(a: [Text], b: [Text]) {
   require a.map(word => word.char_list()) == b.map(word => word.char_list())
   claim a == b
 
-  prove a.size == b.size
-  prove every at in 0..a.size { a[at] == b[at] } by {
-    prove a.map(word => word.char_list())[at] == b.map(word => word.char_list())[at]
-    same_text(a[at], b[at])
-  }
+  prove every at in 0..a.size { a[at] == b[at] } by { same_text(a[at], b[at]) }
 }

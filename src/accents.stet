@@ -29,9 +29,7 @@ pub fn decompose(chars: [Char]) -> List<Char> {
   claim result == decomposed(chars)
 
   var all = List<Char>()
-  for at, char in chars {
-    invariant all == decomposed(chars[..at])
-
+  for char in chars {
     proof unfold parts_of(char)
     if char >= 'À' and decompositions.get(char) is some(parts) {
       all.extend(parts)
@@ -113,11 +111,7 @@ pub proof fn decomposed_join(a: [Char], b: [Char]) {
 pub proof fn decomposed_is_no_shorter(chars: [Char]) {
   claim decomposed(chars).size >= chars.size
 
-  if chars.first() is some(first) {
-    prove chars == [first] + chars[1..]
-    decomposed_join([first], chars[1..])
-    decomposed_is_no_shorter(chars[1..])
-  }
+  if chars.first() is some(first) { decomposed_is_no_shorter(chars[1..]) }
 }
 
 pub proof fn parts_of_pinyin() {

@@ -26,11 +26,7 @@ pub fn divide(word: [TypedLetter]) -> List<Syllable>? {
     invariant plans.size == word.size
       and every at in start..word.size { is_right(plans[at], word, at, plans) }
 
-    spec before = plans
     plans[start] = best_plan(word, start, plans)
-    prove every at in start..word.size { is_right(plans[at], word, at, plans) } by {
-      only_later_plans_matter(plans[at], word, at, before, plans)
-    }
   }
 
   proof plans_are_best(plans, word)

@@ -115,22 +115,4 @@ pub proof fn shape_of_legal(letters: [Char], tone: Tone, is_whole_word: Bool) {
   claim is_standard(letters.map(lower))
   claim has_clear_edges(letters.map(lower))
     or (is_whole_word and (letters.size == 1 or not letters.map(lower).any(is_vowel)))
-
-  unfold is_legal(letters, tone, is_whole_word)
-}
-
-// A legal syllable is legal as a whole word too, and with another tone if it has one.
-pub proof fn stays_legal(
-  letters: [Char],
-  tone: Tone,
-  was_whole_word: Bool,
-  new_tone: Tone,
-  is_whole_word: Bool,
-) {
-  require is_legal(letters, tone, was_whole_word)
-  require is_whole_word or not was_whole_word, new_tone == tone or tone is not :neutral
-  claim is_legal(letters, new_tone, is_whole_word)
-
-  unfold is_legal(letters, tone, was_whole_word)
-  unfold is_legal(letters, new_tone, is_whole_word)
 }

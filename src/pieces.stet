@@ -18,9 +18,7 @@ pub fn read_pieces(text: [Char]) -> List<Piece> {
 
   var pieces = List<Piece>(), start = 0
   while start < text.size {
-    invariant 0 <= start <= text.size and pieces.flat_map(piece => piece.typed) == text[..start]
     invariant pieces.map(piece => piece.typed) + cut(text[start..]) == cut(text)
-    invariant every piece in pieces { is_kind_of(piece.kind, piece.typed) }
 
     end = start + piece_size(text[start..])
     typed = text[start..end]

@@ -97,8 +97,6 @@ pub fn spell_word(syllables: [Syllable], style: Style) -> List<Char> {
 
   var word = List<Char>()
   for at, syllable in syllables {
-    invariant word + written_word(syllables[at..], style) == written_word(syllables, style)
-
     word.append(syllable.spelled(style))
     if syllables.get(at + 1) is some(next) and needs_apostrophe(next.letters[0]) { word.push('\'') }
   }

@@ -199,11 +199,7 @@ proof fn only_ending_matters(before: [Char]) {
   spec start = max(before.size - longest_ending, 0)
   claim ends_like_u(decomposed(before[start..])) == ends_like_u(decomposed(before))
 
-  prove before == before[..start] + before[start..]
-  accents.decomposed_join(before[..start], before[start..])
   accents.decomposed_is_no_shorter(before[start..])
-  unfold ends_like_u(decomposed(before[start..]))
-  unfold ends_like_u(decomposed(before))
 }
 
 // Once a key is refused, so is the whole word.
@@ -217,8 +213,6 @@ proof fn next_key(keys: [Char], at: Int) {
   claim if typed_by(keys[..at]) is none or typed_by(keys[..at + 1]) is none {
     typed_by(keys) is none
   }
-
-  prove keys[..at + 1][..at] == keys[..at]
 
   if at + 1 < keys.size { next_key(keys, at + 1) }
 }

@@ -51,19 +51,6 @@ spec fn is_best_up_to(
     }
 }
 
-proof fn only_later_plans_matter(
-  plan: Plan?,
-  word: [TypedLetter],
-  start: Int,
-  before: [Plan?],
-  after: [Plan?],
-) {
-  require 0 <= start and before.size == after.size
-  require every at in start + 1..after.size { before[at] == after[at] }
-  require is_right(plan, word, start, before)
-  claim is_right(plan, word, start, after)
-}
-
 spec fn are_right(plans: [Plan?], word: [TypedLetter]) -> Bool {
   plans.size == word.size and every at in 0..word.size { is_right(plans[at], word, at, plans) }
 }
@@ -75,9 +62,7 @@ proof fn plans_divide(plans: [Plan?], word: [TypedLetter], start: Int) {
   claim cost_of(planned(plans, start), word, start) == planned_cost(plans, start)
 
   if start < word.size and plans[start] is some(plan) {
-    prove is_right(plans[start], word, start, plans)
     plans_divide(plans, word, start + plan.first.letters.size)
-    prove planned(plans, start)[1..] == planned(plans, start + plan.first.letters.size)
   }
 }
 
@@ -88,8 +73,6 @@ proof fn plans_beat(other: [Syllable], plans: [Plan?], word: [TypedLetter], star
   claim is_no_worse(planned_cost(plans, start), cost_of(other, word, start))
 
   if other.first() is some(first) {
-    prove is_read_at(first, word, start)
-    prove is_right(plans[start], word, start, plans)
     plans_beat(other[1..], plans, word, start + first.letters.size)
   }
 }
@@ -107,12 +90,4 @@ proof fn plans_are_best(plans: [Plan?], word: [TypedLetter]) {
   } by {
     plans_beat(other, plans, word, 0)
   }
-}
-
-pub proof fn spells_only_one(typed: [TypedLetter], a: Syllable, b: Syllable) {
-  require spells(typed, a), spells(typed, b)
-  claim a == b
-
-  unfold spells(typed, a)
-  unfold spells(typed, b)
 }

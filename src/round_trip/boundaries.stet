@@ -1,9 +1,7 @@
 // A word that has all its apostrophes can be divided in only one way without adding more.
 
-import ../division {
-  is_best_division, is_division, is_read_at, missing_apostrophes, missing_at, spells,
-}
-import ../inventory { has_clear_edges, lower, shape_of_legal }
+import ../division { is_best_division, is_division, is_read_at, missing_apostrophes, missing_at }
+import ../inventory { has_clear_edges, lower }
 import ../syllable { Syllable, is_vowel }
 import ../typing { TypedLetter }
 
@@ -27,7 +25,6 @@ proof fn only_one_is_clear(a: [Syllable], b: [Syllable], word: [TypedLetter], st
     first_is_no_shorter(a, b, word, start)
     first_is_no_shorter(b, a, word, start)
     end = start + a[0].letters.size
-    division.spells_only_one(word[start..end], a[0], b[0])
     only_one_is_clear(a[1..], b[1..], word, end)
   }
 }
@@ -42,19 +39,17 @@ proof fn first_is_no_shorter(a: [Syllable], b: [Syllable], word: [TypedLetter], 
   size = a[0].letters.size
   end = start + size
   if size < b[0].letters.size {
-    prove is_clear_division(a[1..], word, end)
     prove is_clear_division(b[1..], word, start + b[0].letters.size)
     prove a.size > 1 and is_read_at(a[1], word, end) and missing_at(word, end) == 0
     shape_in_word(a[0], word, start)
     shape_in_word(a[1], word, end)
     shape_in_word(b[0], word, start)
-    prove has_edges(word, start, end) and has_edges(word, end, end + a[1].letters.size)
-    prove has_edges(word, start, start + b[0].letters.size)
-    prove not word[end - 1].has_apostrophe and not is_vowel(word[end].letter)
+
+    // No apostrophe is inside b's syllable, so a's second starts with a consonant that can end one.
     prove lower(word[end].letter) is 'n' | 'g' | 'r'
-    prove a[1].letters.size > 1 and is_vowel(word[end + 1].letter) and not word[end].has_apostrophe
+
+    // A vowel follows that consonant, so b's syllable can go no further.
     prove b[0].letters.size == size + 1
-    prove b.size > 1 and is_read_at(b[1], word, end + 1) and missing_at(word, end + 1) == 0
     shape_in_word(b[1], word, end + 1)
   }
 }
@@ -90,8 +85,6 @@ proof fn shape_in_word(syllable: Syllable, word: [TypedLetter], start: Int) {
       and (word.size == 1 or every each in word { not is_vowel(each.letter) }))
 
   spelling = syllable.letters.map(lower)
-  shape_of_legal(syllable.letters, syllable.tone, end - start == word.size)
-  unfold spells(word[start..end], syllable)
   prove spelling[0] == lower(word[start].letter)
   prove every at in start..end {
     is_vowel(spelling[at - start]) == is_vowel(word[at].letter)

@@ -60,8 +60,6 @@ proof fn keys_with_a_u(keys: [Char], word: [TypedLetter]) {
   if not keys.is_empty() and typed_by(keys[..keys.size - 1]) is some(before) {
     keys_with_an_initial(keys[..keys.size - 1], before)
     keys_with_a_u(keys[..keys.size - 1], before)
-    prove typing.with_key(before, keys[keys.size - 1]) == some(word)
-    cases word.size == before.size
   }
 }
 
@@ -69,12 +67,9 @@ proof fn keys_with_a_number(keys: [Char], word: [TypedLetter]) {
   require typed_by(keys) == some(word)
   claim ends_like_u(keys) == ends_in_u(word)
 
-  unfold ends_like_u(keys)
   keys_with_a_u(keys, word)
   if not keys.is_empty() and typed_by(keys[..keys.size - 1]) is some(before) {
     keys_with_a_u(keys[..keys.size - 1], before)
-    prove typing.with_key(before, keys[keys.size - 1]) == some(word)
-    cases word.size == before.size
   }
 }
 

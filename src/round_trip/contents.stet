@@ -2,7 +2,7 @@
 // The round trip would hold even if reading dropped a tone each time, but these lists would differ.
 
 import ../accents { decomposed, decomposed_join }
-import ../division { is_division, is_read_at, spells }
+import ../division { is_division, spells }
 import ../pieces { Piece, is_kind_of, written_piece }
 import ../sandhi { only_raises_thirds }
 import ../syllable { Style, Syllable, Tone, digit_of }
@@ -60,7 +60,6 @@ proof fn pieces_agree(content: Content, given: Piece, changed: Piece, style: Sty
   if given.kind is :pinyin(before) and changed.kind is :pinyin(after) {
     texts.piece_can_be_replaced(given, changed, style)
     words.word_is_written(after, style)
-    word_is_listed(content, given.typed, before)
     word_is_listed(content, written_piece(changed, style), after)
     words_agree(content, before, after)
   }
@@ -166,7 +165,6 @@ proof fn division_is_listed(
 
   if syllables.first() is some(first) {
     end = start + first.letters.size
-    prove is_read_at(first, word, start)
     division_is_listed(content, syllables[1..], word, end)
     syllable_is_listed(content, word[start..end], first)
     prove word[start..] == word[start..end] + word[end..]
@@ -177,7 +175,6 @@ proof fn syllable_is_listed(content: Content, typed: [TypedLetter], syllable: Sy
   require spells(typed, syllable)
   claim in_letters(content, typed) == in_syllable(content, syllable)
 
-  unfold spells(typed, syllable)
   if content is :letters {
     flat_map_same(
       typed,
@@ -187,7 +184,6 @@ proof fn syllable_is_listed(content: Content, typed: [TypedLetter], syllable: Sy
     )
   } else {
     toned = typed.find_where(each => each.mark is not none or each.number is not none) else 0
-    prove in_letter(content, typed[toned]) == in_tone(syllable.tone)
     only_one_is_listed(content, typed, toned)
   }
 }

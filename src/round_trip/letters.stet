@@ -5,7 +5,7 @@ import ../accents {
 }
 import ../pieces { is_letter_or_digit }
 import ../syllable { accent_of, digit_of }
-import ../typing { TypedLetter, typed_by, with_key }
+import ../typing { TypedLetter, typed_by }
 
 pub spec fn shown(letters: [TypedLetter]) -> [Char] { letters.flat_map(each => shown_letter(each)) }
 
@@ -49,10 +49,7 @@ pub proof fn letters_read_back(letters: [TypedLetter]) {
 
   if letters.last() is some(last) {
     earlier = letters[..letters.size - 1]
-    prove letters == earlier + [last]
     letters_read_back(earlier)
-    shown_join(earlier, [last])
-    decomposed_join(shown(earlier), shown_letter(last))
     keys_of_letter(last)
     letter_reads_back(decomposed(shown(earlier)), earlier, last)
   }
@@ -83,11 +80,7 @@ proof fn letter_reads_back(keys: [Char], earlier: [TypedLetter], typed: TypedLet
   bare = TypedLetter { letter: typed.letter }
   prove typed_by(keys + parts) == some(earlier + [bare]) by {
     parts_of_letter(typed.letter)
-    one_more_key(keys, parts[0])
-    starts_a_letter(earlier, parts[0])
-    prove typed_by(keys + [parts[0]]) == some(earlier + [TypedLetter { letter: parts[0] }])
     maybe_a_sign(keys + [parts[0]], parts[1..], earlier, TypedLetter { letter: parts[0] }, bare)
-    prove keys + [parts[0]] + parts[1..] == keys + parts
   }
 
   marked = TypedLetter { ..bare, mark: typed.mark }
@@ -116,12 +109,6 @@ proof fn parts_of_letter(letter: Char) {
   parts_of_pinyin()
 }
 
-proof fn starts_a_letter(earlier: [TypedLetter], key: Char) {
-  require key is 'a'..='u' | 'w'..='z' | 'A'..='U' | 'W'..='Z'
-  require not (earlier.last() is some(last) and last.letter is 'u' | 'U' and key is 'u' | 'U')
-  claim with_key(earlier, key) == some(earlier + [TypedLetter { letter: key }])
-}
-
 proof fn maybe_a_sign(
   keys: [Char],
   signs: [Char],
@@ -135,17 +122,6 @@ proof fn maybe_a_sign(
       and sign is not 'a'..='z' | 'A'..='Z'
       and typing.with_sign(before, sign) == some(after))
   claim typed_by(keys + signs) == some(earlier + [after])
-
-  if signs is [key] {
-    one_more_key(keys, key)
-    prove (earlier + [before])[..earlier.size] == earlier
-  }
-}
-
-proof fn one_more_key(keys: [Char], key: Char) {
-  claim if typed_by(keys) is some(letters) { typed_by(keys + [key]) == with_key(letters, key) }
-
-  prove (keys + [key])[..keys.size] == keys
 }
 
 // Whether these are letters, accents and digits, with a letter first and after each apostrophe.
@@ -164,7 +140,6 @@ pub proof fn shown_is_one_word(letters: [TypedLetter]) {
 
   prove letters == [letters[0]] + letters[1..]
 
-  shown_join([letters[0]], letters[1..])
   if letters.size > 1 { shown_is_one_word(letters[1..]) }
   chars_of_letter(letters[0])
 }
@@ -181,13 +156,8 @@ proof fn chars_of_letter(typed: TypedLetter) {
   }
 
   alphabet_is_latin(typed.letter)
-  digits_are_digits(digit_of(typed.number else :neutral))
 }
 
 proof fn alphabet_is_latin(char: Char) {
   claim if char is 'a'..='z' | 'A'..='Z' | 'ü' | 'Ü' | 'ê' | 'Ê' { is_latin_letter(char) }
-}
-
-proof fn digits_are_digits(char: Char) {
-  claim if char is '0'..='9' { is_letter_or_digit(char) }
 }

@@ -1,16 +1,15 @@
 // A text whose words are respelled is cut at the same places, so all of it reads back.
 
 import ../accents { decomposed }
-import ../division { is_division, is_read_at }
-import ../inventory { stays_legal }
+import ../division { is_division }
 import ../pieces {
-  Piece, continues_piece, cut, is_kind_of, is_letter_or_digit, is_reading, is_word, piece_end,
-  starts_word, written_piece,
+  Piece, continues_piece, cut, is_kind_of, is_reading, is_word, piece_end, starts_word,
+  written_piece,
 }
 import ../sandhi { only_raises_thirds }
 import ../syllable { Style, Syllable, written_word }
 import ../typing { TypedLetter, ends_like_u, letters_of }
-import ./colons { ends_in_neutral_u, syllables_decide }
+import ./colons { syllables_decide }
 import ./letters { is_one_word }
 import ./words { are_legal, is_legal_word }
 
@@ -35,10 +34,6 @@ pub proof fn text_reads_back(
   }
 
   cuts_stay(text, changed, style)
-  prove again.size == changed.size
-  prove every at, piece in again { piece.typed == written_piece(changed[at], style) } by {
-    prove again.map(each => each.typed)[at] == changed.map(each => written_piece(each, style))[at]
-  }
 
   prove every at, piece in again { piece.kind == changed[at].kind } by {
     piece_reads_back(given[at], changed[at], style, piece)
@@ -71,18 +66,11 @@ pub proof fn piece_can_be_replaced(given: Piece, changed: Piece, style: Style) {
       and changed.kind is :pinyin(after)
       and letters_of(given.typed) is some(word) {
     accents.decomposed_is_no_shorter(given.typed)
-    prove not word.is_empty()
-    prove not before.is_empty()
     division_is_legal(before, word, 0)
-    is_whole = before.size == 1
-    prove every at, each in after { inventory.is_legal(each.letters, each.tone, is_whole) } by {
-      stays_legal(each.letters, before[at].tone, is_whole, each.tone, is_whole)
-    }
 
     words.word_is_written(after, style)
     syllables_decide(given.typed, word, before)
     syllables_decide(written_word(after, style), words.typed_word(after, style), after)
-    prove ends_in_neutral_u(after) == ends_in_neutral_u(before)
   }
 }
 
@@ -93,7 +81,6 @@ proof fn division_is_legal(syllables: [Syllable], word: [TypedLetter], start: In
   claim syllables.is_empty() == (start == word.size)
 
   if syllables.first() is some(first) {
-    prove is_read_at(first, word, start)
     division_is_legal(syllables[1..], word, start + first.letters.size)
   }
 }
@@ -119,20 +106,12 @@ proof fn cuts_stay(text: [Char], changed: [Piece], style: Style) {
 
   if not text.is_empty() {
     end = piece_end(text, 1)
-    prove cut(text) == [text[..end]] + cut(text[end..])
     spelled = written_piece(changed[0], style)
     new_rest = changed[1..].flat_map(piece => written_piece(piece, style))
     prove written == spelled + new_rest and text == text[..end] + text[end..]
-    prove every at, piece in changed[1..] {
-      can_replace(written_piece(piece, style), cut(text[end..])[at])
-    } by {
-      prove cut(text[end..])[at] == cut(text)[at + 1]
-    }
 
     cuts_stay(text[end..], changed[1..], style)
     first_cut_stays(text[..end], text[end..], spelled, new_rest)
-    prove written[..spelled.size] == spelled and written[spelled.size..] == new_rest
-    prove cut(written) == [spelled] + cut(new_rest)
   }
 }
 
@@ -145,26 +124,13 @@ proof fn first_cut_stays(typed: [Char], rest: [Char], spelled: [Char], new_rest:
   before = typed + rest
   after = spelled + new_rest
   where_a_piece_ends(before, 1, typed.size)
-  prove if not starts_word(before) {
-    every at, char in typed { char == before[at] and not is_letter_or_digit(char) }
-  }
 
   prove starts_word(after) == starts_word(before)
-  prove every at in 1..spelled.size { continues_piece(after, at) } by {
-    if spelled == typed {
-      prove continues_piece(before, at)
-      prove after[..at] == before[..at]
-        and starts_word(after[at + 1..]) == starts_word(before[at + 1..])
-    }
-  }
+  prove every at in 1..spelled.size { continues_piece(after, at) }
 
   if not rest.is_empty() {
     prove before[..typed.size] == typed and after[..spelled.size] == spelled
-    prove before[typed.size + 1..] == rest[1..] and after[spelled.size + 1..] == new_rest[1..]
-    prove not continues_piece(after, spelled.size)
   }
-
-  where_a_piece_ends(after, 1, spelled.size)
 }
 
 proof fn where_a_piece_ends(text: [Char], start: Int, end: Int) {

@@ -1,13 +1,10 @@
 // A word of legal syllables, written in either style, reads back as the same syllables and tones.
 
-import ../accents { decomposed }
-import ../division { is_division, is_read_at, missing_at, spells }
-import ../inventory { is_legal, is_standard, lower, shape_of_legal }
+import ../division { missing_at, spells }
+import ../inventory { is_legal, is_standard, lower }
 import ../pieces { Kind, is_kind_of, is_letter_or_digit, is_word }
-import ../syllable {
-  Style, Syllable, Tone, mark_position, starts_with_a_e_or_o, written, written_word,
-}
-import ../typing { TypedLetter, letters_of, typed_by }
+import ../syllable { Style, Syllable, mark_position, starts_with_a_e_or_o, written, written_word }
+import ../typing { TypedLetter, letters_of }
 import ./boundaries { clear_division_is_chosen, is_clear_division }
 import ./letters as spelling { are_writable, is_one_word, shown, shown_join, shown_letter }
 
@@ -26,7 +23,6 @@ pub proof fn word_reads_back(syllables: [Syllable], style: Style, kind: Kind) {
 
   word = typed_word(syllables, style)
   word_is_written(syllables, style)
-  prove division.can_divide(word)
   if kind is :pinyin(chosen) { clear_division_is_chosen(syllables, chosen, word) }
 }
 
@@ -44,7 +40,6 @@ pub proof fn word_is_written(syllables: [Syllable], style: Style) {
   spelling.letters_read_back(typed_word(syllables, style))
   spelling.shown_is_one_word(typed_word(syllables, style))
   prove not is_letter_or_digit(':')
-  prove not chars.has(':')
 }
 
 // The letters that a written word is read as.
@@ -94,7 +89,6 @@ proof fn typed_word_is_shown(syllables: [Syllable], style: Style) {
     has_apostrophe = starts_with_a_e_or_o(syllables[1..])
     typed_word_is_shown(syllables[1..], style)
     typed_syllable_is_shown(first, style, has_apostrophe)
-    shown_join(typed_syllable(first, style, has_apostrophe), typed_word(syllables[1..], style))
   }
 }
 
@@ -130,7 +124,6 @@ proof fn bare_letters_are_shown(typed: [TypedLetter], bare: [Char]) {
 
   prove typed == [typed[0]] + typed[1..]
 
-  shown_join([typed[0]], typed[1..])
   if not bare.is_empty() { bare_letters_are_shown(typed[1..], bare[1..]) }
 }
 
@@ -145,7 +138,6 @@ proof fn typed_word_is_writable(syllables: [Syllable], style: Style, is_whole_wo
 
   if syllables.first() is some(first) {
     typed_word_is_writable(syllables[1..], style, is_whole_word)
-    shape_of_legal(first.letters, first.tone, is_whole_word)
     typed_syllable_is_read(first, style, starts_with_a_e_or_o(syllables[1..]))
   }
 }
@@ -183,19 +175,7 @@ proof fn typed_word_is_clear(
   if syllables.first() is some(first) {
     has_apostrophe = starts_with_a_e_or_o(syllables[1..])
     end = start + first.letters.size
-    prove word[start..end] == typed_syllable(first, style, has_apostrophe)
-    prove word[end..] == typed_word(syllables[1..], style)
-    shape_of_legal(first.letters, first.tone, is_whole_word)
     typed_syllable_is_read(first, style, has_apostrophe)
-    inventory.stays_legal(
-      first.letters,
-      first.tone,
-      is_whole_word,
-      first.tone,
-      end - start == word.size,
-    )
-    prove is_read_at(first, word, start)
-    prove word[end - 1].has_apostrophe == has_apostrophe
     typed_word_is_clear(syllables[1..], style, word, end, is_whole_word)
   }
 }
