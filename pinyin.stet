@@ -9,7 +9,7 @@ must not panic
 
 part proofs/pinyin
 
-import ./src/pieces { Piece, cut, written_piece, is_unreadable, read_pieces, unreadable_words }
+import ./src/pieces { Piece, cut, is_unreadable, read_pieces, unreadable_words, written_piece }
 import ./src/round_trip/contents { listed }
 import ./src/round_trip/texts
 import ./src/sandhi
@@ -95,6 +95,7 @@ fn convert(text: Str, tones: Tones, style: Style) -> Conversion {
 
 // The claims above are written in terms of these definitions.
 
+// `is_reading` is what `read_pieces` claims, so this is about reading the converted text again.
 spec fn reads_back(converted: Str, given: [Piece], tones: Tones, style: Style) -> Bool {
   every again: List<Piece> {
     if pieces.is_reading(again, converted.char_list()) {

@@ -80,6 +80,15 @@ test "a word whose colon could be either is unreadable" {
   expect to_marks(word) == Conversion { text: word, unreadable: [word] }
 }
 
+test "a colon after two digits is punctuation" {
+  expect to_marks("lu55:ni3") == Conversion { text: "lu55:nǐ", unreadable: ["lu55"] }
+}
+
+// Looking back over the whole word at each colon would take minutes.
+test "a long word with many colons is handled quickly" {
+  expect marks("nu:3".repeat(50_000)) == "nǚ".repeat(50_000)
+}
+
 test "the suffix -r is part of its syllable, wherever the number is typed" {
   expect marks(each("yi4dianr3", "yi4dian3r", "yi4dian3r5")) == "yìdiǎnr"
   expect numbers("yìdiǎnr gēmenr chuāngr wánryìr") == "yi4dianr3 ge1menr chuangr1 wanr2yir4"

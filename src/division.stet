@@ -97,7 +97,8 @@ fn read_syllable(word: [TypedLetter], start: Int, end: Int) -> Syllable? {
 
   tone = try only_tone(toned)
   letters = with_standard_umlaut(typed.map(each => each.letter))
-  if not can_show(tone, letters) { return none }
+  if not can_show(tone, letters) { return none }  // The mark would have no letter to go on.
+
   marked = typed.find_where(each => each.mark is not none)
   if marked is some(at) and not may_be_marked(letters, at) { return none }
 
