@@ -4,6 +4,7 @@
 - **Do tone numbers get apostrophes too?** SPEC.md says "any syllable", so they do: `Xī'ān` becomes `Xi1'an1`. Many dictionaries write `Xi1an1`, which is read as well.
 - **Should a word with no tone at all be respelled?** It is, so `Tiananmen` becomes `Tian'anmen`. But English that happens to divide into syllables can't be told from pinyin, so `tea` becomes `te'a`, just as `A4` becomes `À`.
 - **What about three or more third tones in a row?** SPEC.md speaks only of a pair. All but the last become second tones, as in fast speech. A slower speaker groups them by grammar, which the package can't see.
+- **Should a colon straight after a toneless ü be punctuation?** It makes the word unreadable, as in `nv5:ni3`, so that nothing is lost unreported. After j, q, x or y it has to, since `jv5:ni5` would become `ju:ni`, which reads as `juni`. After l or n it could be allowed.
 
 ## Rules that must always hold
 1. Converting to marks and back keeps every syllable and its marked tone.

@@ -36,14 +36,21 @@ Both functions read either style, or a mix, and neither can fail. They return th
 Pass it the pinyin field of a card, and not the translation. English that happens to divide into syllables is taken for pinyin, so `tea` becomes `te'a`. NOTES.md has the finer rules.
 
 ## What's proved
-These are proved of each stage, for every call that returns. Putting the stages together is only tested.
-- A word's letters are divided whenever they can be cut into syllables. No letter is lost or changed, apart from the dots on a u, and each syllable has the tone that was typed on it. Which spellings count as a syllable, and reading the typed characters as letters and tones, are only tested.
-- The vowel that's chosen for the mark is an a if there is one, or else an e or an o, or else the last vowel. Writing the mark there is only tested.
-- A syllable gets an apostrophe exactly when it's inside a word and starts with a, e or o.
-- Cutting a text into words loses nothing. A word that's found unreadable is reported and left unchanged, and the text between words is unchanged too. Where a word ends is only tested.
-- Spoken tones turn each third tone before another third into a second, and change nothing else. Which neighboring words count as spoken together is only tested.
+These hold of `to_marks` and `to_numbers`, for every text. Their claims are in pinyin.stet.
+- Neither function panics or loops forever. They can still run out of memory.
+- With written tones, converting to marks and back gives the same text and unreadable words as converting straight to numbers. So does converting the other way around.
+- The result is in the style that you asked for, and reads back as the same syllables with the same tones. With spoken tones, the only difference is that a third tone becomes a second before another third, in its word or across spaces or a lone hyphen.
+- Written tones never change: the tone numbers 1 to 4 and the tone marks in the result give the same tones, in the same order, as those in your text. The letters are the same too, apart from u and v, which can stand for ü.
+- A word is reported exactly when it can't be divided into legal syllables. It's left unchanged, and so is the text between words. NOTES.md says where a word ends, and which ways of typing count.
+- Each mark is on an a if there is one, or else on an e or an o, or else on the last vowel.
+- A syllable has an apostrophe before it exactly when it's inside a word and starts with a, e or o.
+- Of the ways to divide a word, the chosen one has the fewest apostrophes to add, and then the fewest syllables.
+
+The proofs take as given the list of legal syllables, Stet's own libraries, and Unicode's tables of letters and accents. The rules for typing a syllable and for ending a word are written once as code and once as definitions, which are proved to agree. That they're the rules people follow is only tested.
 
 ## What's only tested
-- Converting to marks and back keeps every syllable and its tone. That's tried on every syllable in every tone, every pair of unmarked syllables, and generated texts.
-- The choice among several ways to divide a word, which is compared with a model that tries them all.
-- That no text causes a panic or an endless loop. Some indexes are checked at run time.
+- The chart has the right syllables, with and without the suffix -r. It's compared with the readings of real characters in tests/readings.txt, of which 411 come from ICU and 7 were added by hand.
+- Accents are taken off as Unicode's NFD does, and converted words are in its composed form (NFC).
+- Which letter takes the mark in an interjection with no vowel, such as ńg.
+- Of two divisions that are equally good, the one with longer early syllables wins. That's compared with a model that tries them all.
+- A very long word is converted quickly.
