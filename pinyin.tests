@@ -55,6 +55,11 @@ test "an unreadable word doesn't stop its neighbors from being converted" {
     == Conversion { text: "wǒ de iPhone huài le", unreadable: ["iPhone"] }
 }
 
+test "a number after a marked syllable doesn't split it in two" {
+  word = each("hǎo3", "xiǎo3jie", "yào5", "MĀO1", "hǎor3", "hǎo3r")
+  expect to_marks(word) == Conversion { text: word, unreadable: [word] }
+}
+
 test "each common way of typing ü is recognized" {
   u = each("ü", "u\u{308}", "v", "u:", "uu")
   expect marks("n{u}3er2 l{u}e4 l{u}xing2") == "nǚ'ér lüè lüxíng"
