@@ -53,6 +53,21 @@ test "every pair of unmarked syllables keeps its boundary" {
   }
 }
 
+test "no syllable is read if it has both its mark and a number, wherever it is in a word" {
+  (before, after) = each(("", ""), ("ni3", "ma"), ("nǐ", "rén"))
+  for stem in spellings {
+    for spelling in [stem, unicode.upper(stem), with_suffix(stem)] {
+      for tone in 1..=4 {
+        marked = to_marks("{spelling}{tone}").text
+        for number in 0..=5 {
+          word = "{before}{marked}{number}{after}"
+          expect to_marks(word) == pinyin.Conversion { text: word, unreadable: [word] }
+        }
+      }
+    }
+  }
+}
+
 type ToneNumber = Int where 1 <= it <= 5
 type Case = lower | title | upper
 
