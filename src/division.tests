@@ -9,6 +9,7 @@ test divided {
   "ni3hao3"        => "ni3 hao3"
   "nǐhǎo"          => "ni3 hao3"
   "nǐhao3"         => "ni3 hao3"
+  "hǎoren2"        => "hao3 ren2"
   "Zhōnghuárénmín" => "Zhong1 hua2 ren2 min2"
   "dui4buqi3"      => "dui4 bu qi3"
   "zhuang4"        => "zhuang4"
@@ -27,6 +28,10 @@ test divided {
   "Xīān"           => "Xi1 an1"
   "Tiānānmén"      => "Tian1 an1 men2"
   "haiou"          => "hai ou"
+  "Xīan1"          => "Xi1 an1"
+  "Yàou1"          => "Ya4 ou1"
+  "wāò"            => "wa1 o4"
+  "wā'o4"          => "wa1 o4"
 
   // A mark on the wrong vowel still counts.
   "haǒ"            => "hao3"
