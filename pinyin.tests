@@ -60,6 +60,11 @@ test "a number after a marked syllable doesn't split it in two" {
   expect to_marks(word) == Conversion { text: word, unreadable: [word] }
 }
 
+test "a syllable keeps its mark when a toneless one follows with no apostrophe" {
+  expect marks("nǚer yúer Nǔerhāchì gǔao") == "nǚ'er yú'er Nǔ'erhāchì gǔ'ao"
+  expect numbers("nǚer") == "nü3'er"
+}
+
 test "each common way of typing ü is recognized" {
   u = each("ü", "u\u{308}", "v", "u:", "uu")
   expect marks("n{u}3er2 l{u}e4 l{u}xing2") == "nǚ'ér lüè lüxíng"
