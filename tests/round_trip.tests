@@ -68,6 +68,23 @@ test "no syllable is read if it has both its mark and a number, wherever it is i
   }
 }
 
+// The exception is a pair that spells one of the chart's syllables. That's taken for a mark on the
+// wrong vowel, as in "gúo".
+test "a marked syllable that ends in a vowel is kept apart from a toneless a, e or o" {
+  is_upper = each(false, true)
+  for first in spellings.filter(spelling => spelling.bytes is not [.., 'n' | 'g' | 'r']) {
+    for second in spellings.filter(spelling => "aeo".has(spelling[0])) {
+      joined = first + second
+      if inventory.syllables.has(joined) or joined is "lue" | "nue" { continue }
+      for tone in 1..=4 {
+        lower = to_marks("{first}{tone}").text + "'" + second
+        standard = if is_upper { unicode.upper(lower) } else { lower }
+        expect to_marks(standard.replace("'", "")).text == standard
+      }
+    }
+  }
+}
+
 type ToneNumber = Int where 1 <= it <= 5
 type Case = lower | title | upper
 
