@@ -44,7 +44,8 @@ pub fn divide(word: [TypedLetter]) -> List<Syllable>? {
   syllables
 }
 
-// Extends the plans for the later positions by one syllable. The longer syllable wins a tie.
+// Extends the plans for the later positions by one syllable. The longer syllable wins a tie, unless
+// its mark would have to move, so "gǔao" is gǔ-ao and not guǎ-o.
 fn best_plan(word: [TypedLetter], start: Int, plans: [Plan?]) -> Plan? {
   require 0 <= start < word.size and plans.size == word.size
   proved require every at in start + 1..word.size { is_right(plans[at], word, at, plans) }
@@ -62,6 +63,7 @@ fn best_plan(word: [TypedLetter], start: Int, plans: [Plan?]) -> Plan? {
     first = read_syllable(word, start, end) else continue
     cost = (apostrophes + own_apostrophes, count + 1)
     if best is some(other) and other.cost < cost { continue }
+    if best?.cost == cost and moves_mark(word[start..end], first) { continue }
     best = Plan { first, cost }
   }
 
@@ -125,11 +127,18 @@ fn read_syllable(word: [TypedLetter], start: Int, end: Int) -> Syllable? {
   Syllable { letters, tone }
 }
 
-// A mark on the wrong vowel, as in "gùi", still says which tone was meant.
+// A mark on the wrong vowel, as in "gùi", still says which tone was meant. But one before "er" ends
+// a syllable, since "nǚer" is nǚ and er, and not a slip for nüě with the suffix -r.
 fn may_be_marked(letters: [Char], at: Int) -> Bool {
   require 0 <= at < letters.size
 
-  is_vowel(letters[at]) or mark_position(letters) == at
+  mark_position(letters) == at
+    or (is_vowel(letters[at]) and letters is not [.., 'e' | 'E', 'r' | 'R'])
+}
+
+fn moves_mark(typed: [TypedLetter], syllable: Syllable) -> Bool {
+  marked = typed.find_where(each => each.mark is not none) else return false
+  mark_position(syllable.letters) != marked
 }
 
 // The sound ü is spelled u after j, q, x and y, where it can't be mistaken. People often leave its
@@ -251,7 +260,9 @@ pub spec fn spells(typed: [TypedLetter], syllable: Syllable) -> Bool {
     and has_only_tone(stem, syllable.tone)
     and every at in 0..stem.size - 1 { typed[at].number is none and not typed[at].has_apostrophe }
     and every at, each in typed {
-      each.mark is none or is_vowel(syllable.letters[at]) or mark_position(syllable.letters) == at
+      each.mark is none
+        or mark_position(syllable.letters) == at
+        or (is_vowel(syllable.letters[at]) and syllable.letters is not [.., 'e' | 'E', 'r' | 'R'])
     }
 }
 

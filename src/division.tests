@@ -36,6 +36,9 @@ test divided {
   // A mark on the wrong vowel still counts.
   "haǒ"            => "hao3"
   "gùi"            => "gui4"
+  "Zhōnggúorén"    => "Zhong1 guo2 ren2"
+  "yìdǐanr"        => "yi4 dianr3"
+  "bíeren"         => "bie2 ren"
 
   "hello"          => none
   "ni3h"           => none
