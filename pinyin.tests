@@ -136,6 +136,7 @@ test spoken {
   "ni3\u{3000} hao3"     => "ní\u{3000} hǎo"
   "wu3-jiu3"             => "wú-jiǔ"
   "na3r you3"            => "nár yǒu"
+  "na3 r5 you3"          => "ná r yǒu"
   "zhan3lan3guan3"       => "zhánlánguǎn"
   "wo3 hen3 hao3"        => "wó hén hǎo"
 
