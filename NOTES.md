@@ -24,5 +24,5 @@
 - `u:` means ü only after l, n, j, q, x or y, and before a letter or a digit. If that word also has a tone mark (`chūqu:nǐ`), or a 5, a 0 or a finished ü before the colon (`lu5:ni3`, `nu:5:ni3`, `lv:ni3`), it's unreadable, since the colon could be punctuation.
 - The suffix -r is part of its syllable, so `na3r5` comes back as `nar3`, and `e2r5` as `er2`.
 - The interjections m, n, ng, hm, hng and ê, and an r with no tone (`na3 r5`), are legal only as whole words.
-- Third tones affect each other across spaces or a lone hyphen, but not across other punctuation, a tab, a line break, a number or an unreadable word. The tone changes of 一 and 不 aren't shown.
+- Third tones affect each other across spaces or a lone ASCII hyphen, but not across other punctuation, another script, a tab, a line break, a number or an unreadable word. The tone changes of 一 and 不 aren't shown.
 - Converted words are in Unicode's composed form (NFC), whichever form they were typed in.

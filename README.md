@@ -39,7 +39,7 @@ Pass it the pinyin field of a card, and not the translation. English that happen
 These hold of `to_marks` and `to_numbers`, for every text. Their claims are in pinyin.stet.
 - Neither function panics or loops forever. They can still run out of memory.
 - With written tones, converting to marks and back gives the same text and unreadable words as converting straight to numbers. So does converting the other way around.
-- The result is in the style that you asked for, and reads back as the same syllables with the same tones. With spoken tones, the only difference is that a third tone becomes a second before another third, in its word or across spaces or a lone hyphen.
+- The result is in the style that you asked for, and reads back as the same syllables with the same tones. With spoken tones, the only difference is that a third tone becomes a second before another third, in its word or across spaces, a lone `-` or a suffix that stands apart (`na3 r5 you3`).
 - Written tones never change: the tone numbers 1 to 4 and the tone marks in the result give the same tones, in the same order, as those in your text. Leaving accents aside, the letters from a to z are the same too, apart from u and v, which can stand for ü.
 - A word is reported exactly when it can't be divided into legal syllables. It's left unchanged, and so is the text between words. NOTES.md says where a word ends, and which ways of typing count.
 - Each mark is on an a if there is one, or else on an e or an o, or else on the last vowel.

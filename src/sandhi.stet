@@ -28,14 +28,22 @@ fn apply_to_word(edit syllables: [Syllable], following: Tone?) {
   }
 }
 
-// Returns the first tone of the next word, if that's spoken without a pause.
+// Returns the first tone of the next word, if that's spoken without a pause. A suffix -r that
+// stands apart, as in "na3 r5 you3", belongs to the syllable before it, and so is passed over.
 fn tone_after(all: [Piece], at: Int) -> Tone? {
   require 0 <= at < all.size
   claim result == next_tone_heard(all, at)
 
+  next = try syllable_after(all, at)
+  if next.letters is ['r' | 'R'] { syllable_after(all, at + 2)?.tone } else { next.tone }
+}
+
+fn syllable_after(all: [Piece], at: Int) -> read Syllable? {
+  require 0 <= at < all.size
+
   [gap, word, ..] = all[at + 1..] else return none
   :pinyin(syllables) = word.kind else return none
-  if is_pause(gap.typed) { none } else { syllables.first()?.tone }
+  if is_pause(gap.typed) { none } else { syllables.first() }
 }
 
 // Tabs and line breaks are pauses, since they separate the fields and entries of a word list.
@@ -52,14 +60,21 @@ pub spec fn is_spoken_piece(piece: Piece, original: [Piece], at: Int) -> Bool {
   piece.kind is :pinyin(spoken) and is_spoken_form(spoken, written, next_tone_heard(original, at))
 }
 
-// Two words are spoken together if there's only a hyphen between them, or only spaces.
 spec fn next_tone_heard(all: [Piece], at: Int) -> Tone? {
   require 0 <= at
 
-  if at + 2 >= all.size { return none }
+  has_suffix = joined_word(all, at) is [head, ..] and head.letters is ['r' | 'R']
+  joined_word(all, if has_suffix { at + 2 } else { at }).first()?.tone
+}
+
+// The syllables of the next word, if there's only a hyphen before it, or only spaces.
+spec fn joined_word(all: [Piece], at: Int) -> [Syllable] {
+  require 0 <= at
+
+  if at + 2 >= all.size { return [] }
   gap = all[at + 1].typed
   is_joined = gap == ['-'] or every char in gap { unicode.category(char) is :space_separator }
-  if is_joined and all[at + 2].kind is :pinyin([first, ..]) { first.tone } else { none }
+  if is_joined and all[at + 2].kind is :pinyin(syllables) { syllables } else { [] }
 }
 
 spec fn is_spoken_form(spoken: [Syllable], written: [Syllable], following: Tone?) -> Bool {
