@@ -27,3 +27,17 @@ test outline {
   "\u{301}ma"           => "\u{301}[ma]"
   "❤\u{fe0f}ai4"        => "❤\u{fe0f}[ai4]"
 }
+
+// The claims share the code's idea of a letter or a digit, so they wouldn't notice a slip in it.
+test "only a Latin letter, a digit, an accent or an apostrophe joins two numbered syllables" {
+  set_time_limit(120s)
+  for code in 0..0x11_0000 {
+    char = Char.of(u32(code)) else continue
+    category = unicode.category(char)
+    if category is :unassigned | :private_use { continue }
+    joins = (category.label.starts_with("L") and unicode.script(char) is :latin)
+      or category is :decimal_number
+      or char is '\u{300}'..='\u{36f}' | '\'' | '’' | '‘' | 'ʼ'
+    expect (outline("ni3{char}hao3") == "[ni3]{char}[hao3]") != joins
+  }
+}
