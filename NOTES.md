@@ -16,7 +16,7 @@
 
 ## Other rules
 - A word is a run of Latin letters and digits, with any apostrophes inside it. A hyphen ends a word. A number on its own isn't a word, but `2027nian2` is one, and is unreadable.
-- A tone number or an apostrophe ends a syllable. Otherwise the division with the fewest apostrophes wins, then the one with the fewest syllables, and then the one whose early syllables are longest without a mark having to move. So `fangan` is fan-gan, `xian` is one syllable, and `gǔao` is `gǔ'ao`.
+- A tone number or an apostrophe ends a syllable. Otherwise the division with the fewest apostrophes wins, then the one with the fewest syllables, and then the one whose early syllables are longest, unless a shorter one saves moving a mark. So `fangan` is fan-gan, `xian` is one syllable, and `gǔao` is `gǔ'ao`.
 - Curly apostrophes are read, and straight ones are written. One that isn't needed is dropped, so `ni3'hao3` becomes `nǐhǎo`.
 - A mark on the wrong vowel is moved, and doesn't show a boundary, so `haǒ` is `hǎo` and `xīan` is `xiān`. But a syllable that ends in -er has to have its mark on the e, so `nǚer` is `nǚ'er`. A breve (ă) is read as a third tone.
 - A syllable with both a mark and a number is unreadable, even if they agree. A marked a and a numbered o after it count as one syllable, as in `hǎo3`, so `wā'o4` needs its apostrophe.

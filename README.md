@@ -52,5 +52,5 @@ The proofs take as given the list of legal syllables, Stet's own libraries, and 
 - The chart has the right syllables, with and without the suffix -r. It's compared with the readings of real characters in tests/readings.txt, of which 411 come from ICU and 7 were added by hand.
 - Accents are taken off as Unicode's NFD does, and converted words are in its composed form (NFC).
 - Which letter takes the mark in an interjection with no vowel, such as ńg.
-- Of two divisions that are equally good, the one with longer early syllables wins, unless a mark would have to move. Words with no tones are compared with a model that tries every division.
+- Of two divisions that are equally good, the one with longer early syllables wins, unless the other saves moving a mark. Words with no tones are compared with a model that tries every division.
 - A very long word is converted quickly.

@@ -44,8 +44,7 @@ pub fn divide(word: [TypedLetter]) -> List<Syllable>? {
   syllables
 }
 
-// Extends the plans for the later positions by one syllable. The longer syllable wins a tie, unless
-// its mark would have to move, so "gǔao" is gǔ-ao and not guǎ-o.
+// Extends the plans for the later positions by one syllable.
 fn best_plan(word: [TypedLetter], start: Int, plans: [Plan?]) -> Plan? {
   require 0 <= start < word.size and plans.size == word.size
   proved require every at in start + 1..word.size { is_right(plans[at], word, at, plans) }
@@ -62,12 +61,26 @@ fn best_plan(word: [TypedLetter], start: Int, plans: [Plan?]) -> Plan? {
     (apostrophes, count) = if end == word.size { (0, 0) } else { plans[end]?.cost else continue }
     first = read_syllable(word, start, end) else continue
     cost = (apostrophes + own_apostrophes, count + 1)
-    if best is some(other) and other.cost < cost { continue }
-    if best?.cost == cost and moves_mark(word[start..end], first) { continue }
+    if best is some(other) {
+      if other.cost < cost { continue }
+      if other.cost == cost and not longer_wins_tie(word[start..], first, other.first) { continue }
+    }
+
     best = Plan { first, cost }
   }
 
   best
+}
+
+// The longer syllable wins unless it alone would move a mark, so "gǔao" is gǔ-ao and not guǎ-o.
+fn longer_wins_tie(rest: [TypedLetter], longer: Syllable, shorter: Syllable) -> Bool {
+  not moves_mark(rest, longer) or moves_mark(rest, shorter)
+}
+
+fn moves_mark(rest: [TypedLetter], first: Syllable) -> Bool {
+  typed = rest.first_items(first.letters.size)
+  marked = typed.find_where(each => each.mark is not none) else return false
+  mark_position(first.letters) != marked
 }
 
 // Whether a syllable that started here would need an apostrophe that wasn't typed.
@@ -134,11 +147,6 @@ fn may_be_marked(letters: [Char], at: Int) -> Bool {
 
   mark_position(letters) == at
     or (is_vowel(letters[at]) and letters is not [.., 'e' | 'E', 'r' | 'R'])
-}
-
-fn moves_mark(typed: [TypedLetter], syllable: Syllable) -> Bool {
-  marked = typed.find_where(each => each.mark is not none) else return false
-  mark_position(syllable.letters) != marked
 }
 
 // The sound ü is spelled u after j, q, x and y, where it can't be mistaken. People often leave its

@@ -40,6 +40,11 @@ test divided {
   "yìdǐanr"        => "yi4 dianr3"
   "bíeren"         => "bie2 ren"
 
+  // The longer syllable wins a tie, unless it alone would move a mark.
+  "huāo"           => "hua1 o"
+  "gǔao"           => "gu3 ao"
+  "haǒránéng"      => "haor3 a2 neng2"
+
   "hello"          => none
   "ni3h"           => none
   "zh1ang"         => none
