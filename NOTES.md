@@ -1,6 +1,12 @@
 # Notes
 
 ## Open questions
+- **Should `u:` with no tone number be refused before another syllable?** It's read as ü, so `lu:xing2` is `lüxíng`. But a colon that was meant as punctuation is then lost unreported: `chu1qu:ni3` becomes `chūqunǐ`, and `Lu:ni3hao3` becomes `Lünǐhǎo`. All three could be reported instead.
+- **Should ‘ inside a word be an opening quote?** It's read as an apostrophe, since keyboards produce it for one. So `shuo1‘ni3hao3’` becomes `shuōnǐhǎo’`, unreported. It could end the word unless a, e or o follows.
+- **Should a mark on the wrong vowel show a boundary?** It doesn't, so `Zhōnggúo` is mended to `Zhōngguó`, but `Xīan` becomes `Xiān` and not `Xī'an`. Such words could be divided, or reported.
+- **Should every syllable take the suffix -r?** All but er do, so `nver2` becomes `nüér` and not `nü'ér`, and `Nuerhachi` becomes `Nüerhachi`. It would take a dictionary to list those that really do.
+- **Should `e2r5` be refused?** With marks, é with the suffix -r is spelled like the syllable ér, so it comes back as `er2`. That's an exception to rule 1, if the two count as different syllables.
+- **Should more words be readable?** `m2sha2` (ḿshá), `2027nian2` and `ni３` are reported. Raised numbers, as in `ni³hao³`, are taken for punctuation, so they're neither converted nor reported.
 - **Do tone numbers get apostrophes too?** SPEC.md says "any syllable", so they do: `Xī'ān` becomes `Xi1'an1`. Many dictionaries write `Xi1an1`, which is read as well.
 - **Should a word with no tone at all be respelled?** It is, so `Tiananmen` becomes `Tian'anmen`. But English that happens to divide into syllables can't be told from pinyin, so `tea` becomes `te'a`, just as `A4` becomes `À`.
 - **What about three or more third tones in a row?** SPEC.md speaks only of a pair. All but the last become second tones, as in fast speech. A slower speaker groups them by grammar, which the package can't see.

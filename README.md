@@ -20,7 +20,7 @@ fn main() {
 }
 ```
 
-Both functions read either style, or a mix, and neither can fail. They return the converted `text`, and a list of the `unreadable` words, which they leave unchanged. Capitals, punctuation and other scripts are kept. demo/main.stet is a program that uses the package.
+Both functions read either style, or a mix, and neither can fail. They return the converted `text`, and a list of the `unreadable` words, which they leave unchanged. Capitals, punctuation and other scripts are kept, except that a single quote inside a word is read as an apostrophe, and a colon in `u:` may be read as part of ü. So put a space before an opening quote, and after a colon. demo/main.stet is a program that uses the package.
 
 | Option | What it does |
 |-|-|
@@ -30,6 +30,7 @@ Both functions read either style, or a mix, and neither can fail. They return th
 | To get | Type |
 |-|-|
 | ü | `nü3`, `nv3`, `nu:3` or `nuu3`, and also `lue4` and `nue4` |
+| A ü with no tone, at the end of a word | `nü`, `nv`, `nuu` or `nu:5`, but not `nu:` |
 | A neutral tone | `ma`, `ma5` or `ma0` |
 | The suffix -r | `nar3`, `na3r` or `na3r5` |
 
@@ -46,10 +47,11 @@ These hold of `to_marks` and `to_numbers`, for every text. Their claims are in p
 - A syllable has an apostrophe before it exactly when it's inside a word and starts with a, e or o.
 - Of the ways to divide a word, the chosen one has the fewest apostrophes to add, and then the fewest syllables.
 
-The proofs take as given the list of legal syllables, Stet's own libraries, and Unicode's tables of letters and accents. The rules for typing a syllable and for ending a word are written once as code and once as definitions, which are proved to agree. That they're the rules people follow is only tested.
+The proofs take as given the list of legal syllables, Stet's own libraries, and Unicode's tables of letters and accents. The rules for typing a syllable and for ending a word are written once as code and once as definitions, which are proved to agree. That they're the rules people follow is only tested. So "the same syllables" means those that your text is read as, which may not be the ones you meant: `xīan` is read as one syllable, and `e2r5` as `er2`.
 
 ## What's only tested
 - The chart has the right syllables, with and without the suffix -r. It's compared with the readings of real characters in tests/readings.txt, of which 411 come from ICU and 7 were added by hand.
+- Which characters count as Latin letters and digits, and that a syllable is legal in capitals too. The code and the definitions share these rules.
 - Accents are taken off as Unicode's NFD does, and converted words are in its composed form (NFC).
 - Which letter takes the mark in an interjection with no vowel, such as ńg.
 - Of two divisions that are equally good, the one with longer early syllables wins, unless the other saves moving a mark. Words with no tones are compared with a model that tries every division.
