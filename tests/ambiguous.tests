@@ -1,0 +1,32 @@
+// Typing that could mean two things. People trust whatever isn't reported, so each word here has to
+// come out right or be refused.
+
+import pinyin { Conversion, NeutralTone, Tones, to_marks, to_numbers }
+
+fn all_conversions(text: Str) -> List<Conversion> {
+  var all = List<Conversion>()
+  for tones in Tones.all {
+    all.push(to_marks(text, tones))
+    for neutral in NeutralTone.all { all.push(to_numbers(text, tones, neutral)) }
+  }
+
+  all
+}
+
+fn expect_refused(word: Str) {
+  for conversion in all_conversions(word) {
+    expect conversion == Conversion { text: word, unreadable: [word] }
+  }
+}
+
+fn unreported(text: Str) -> Conversion { Conversion { text, unreadable: [] } }
+
+test "u: needs a tone number before another syllable" {
+  expect_refused(each("chu1qu:ni3", "Lu:ni3hao3", "lu:xing2", "lu:eduo2", "nu:3lu:xing2"))
+}
+
+test "u: is still ü if it has a tone number, or is in the last syllable" {
+  expect to_marks("lu:3xing2 lu:e4duo2 gui1nu:5men5 ce4lu:e lvxing2")
+    == unreported("lǚxíng lüèduó guīnümen cèlüe lüxíng")
+  expect to_marks("nu:0men yu:2rgan1 yu:r2gan1") == unreported("nümen yúrgān yúrgān")
+}
