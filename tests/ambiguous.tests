@@ -2,6 +2,9 @@
 // come out right or be refused.
 
 import pinyin { Conversion, NeutralTone, Tones, to_marks, to_numbers }
+import ../src/inventory
+
+const spellings: List<Text> = inventory.syllables.keys()
 
 fn all_conversions(text: Str) -> List<Conversion> {
   var all = List<Conversion>()
@@ -29,4 +32,32 @@ test "u: is still ü if it has a tone number, or is in the last syllable" {
   expect to_marks("lu:3xing2 lu:e4duo2 gui1nu:5men5 ce4lu:e lvxing2")
     == unreported("lǚxíng lüèduó guīnümen cèlüe lüxíng")
   expect to_marks("nu:0men yu:2rgan1 yu:r2gan1") == unreported("nümen yúrgān yúrgān")
+}
+
+// The syllable that "{first}:{second}" spells if its colon is part of a ü, as in "qu:an".
+fn joined_by_colon(first: Str, second: Str) -> Text? {
+  joined = match first {
+    "lu" | "nu" => "{first[..1]}ü{second}"
+    "ju" | "qu" | "xu" | "yu" => first + second
+    else => return none
+  }
+
+  if inventory.is_syllable(joined.char_list()) { joined } else { none }
+}
+
+test "a colon between any two syllables is kept, unless it makes them one" {
+  set_time_limit(120s)
+  for first in spellings {
+    for second in spellings {
+      typed = "chu1{first}:{second}4"
+      if joined_by_colon(first, second) is some(joined) {
+        expect to_numbers(typed) == unreported("chu1{joined}4")
+      } else if first is "lu" | "nu" | "lü" | "nü" | "ju" | "qu" | "xu" | "yu" {
+        expect_refused(typed)
+      } else {
+        apostrophe = if "aeo".has(first[0]) { "'" } else { "" }
+        expect to_numbers(typed) == unreported("chu1{apostrophe}{first}:{second}4")
+      }
+    }
+  }
 }
