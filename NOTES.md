@@ -1,7 +1,6 @@
 # Notes
 
 ## Open questions
-- **Should `u:` with no tone number be refused before another syllable?** It's read as ü, so `lu:xing2` is `lüxíng`. But a colon that was meant as punctuation is then lost unreported: `chu1qu:ni3` becomes `chūqunǐ`, and `Lu:ni3hao3` becomes `Lünǐhǎo`. All three could be reported instead.
 - **Should ‘ inside a word be an opening quote?** It's read as an apostrophe, since keyboards produce it for one. So `shuo1‘ni3hao3’` becomes `shuōnǐhǎo’`, unreported. It could end the word unless a, e or o follows.
 - **Should a mark on the wrong vowel show a boundary?** It doesn't, so `Zhōnggúo` is mended to `Zhōngguó`, but `Xīan` becomes `Xiān` and not `Xī'an`. Such words could be divided, or reported.
 - **Should every syllable take the suffix -r?** All but er do, so `nver2` becomes `nüér` and not `nü'ér`, and `Nuerhachi` becomes `Nüerhachi`. It would take a dictionary to list those that really do.
@@ -28,6 +27,7 @@
 - A syllable with both a mark and a number is unreadable, even if they agree. A marked a and a numbered o after it count as one syllable, as in `hǎo3`, so `wā'o4` needs its apostrophe.
 - ü is always written as `ü`, except after j, q, x and y, where it's `u`.
 - `u:` means ü only after l, n, j, q, x or y, and before a letter or a digit. If that word also has a tone mark (`chūqu:nǐ`), or a 5, a 0 or a finished ü before the colon (`lu5:ni3`, `nu:5:ni3`, `lv:ni3`), it's unreadable, since the colon could be punctuation.
+- A syllable with such a `u:` needs a tone number, 0 to 5, if another follows it in the word. So `chu1qu:ni3` and `lu:xing2` are unreadable, but `lu:e4duo2` and `ce4lu:e` are read.
 - The suffix -r is part of its syllable, so `na3r5` comes back as `nar3`, and `e2r5` as `er2`.
 - The interjections m, n, ng, hm, hng and ê, and an r with no tone (`na3 r5`), are legal only as whole words.
 - Third tones affect each other across spaces or a lone ASCII hyphen, but not across other punctuation, another script, a tab, a line break, a number or an unreadable word. The tone changes of 一 and 不 aren't shown.

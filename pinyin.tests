@@ -67,7 +67,8 @@ test "a syllable keeps its mark when a toneless one follows with no apostrophe" 
 
 test "each common way of typing ü is recognized" {
   u = each("ü", "u\u{308}", "v", "u:", "uu")
-  expect marks("n{u}3er2 l{u}e4 l{u}xing2") == "nǚ'ér lüè lüxíng"
+  expect marks("n{u}3er2 l{u}e4 l{u}5xing2") == "nǚ'ér lüè lüxíng"
+  expect marks("l{u}xing2") == if u == "u:" { none } else { some("lüxíng") }
   expect marks("j{u}3 q{u}4 x{u}e2 y{u}an2") == "jǔ qù xué yuán"
   expect numbers("n{u}3 q{u}5") == "nü3 qu"
 }

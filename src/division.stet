@@ -60,6 +60,7 @@ fn best_plan(word: [TypedLetter], start: Int, plans: [Plan?]) -> Plan? {
     end = last + 1
     (apostrophes, count) = if end == word.size { (0, 0) } else { plans[end]?.cost else continue }
     first = read_syllable(word, start, end) else continue
+    if end < word.size and has_colon_without_number(word[start..end]) { continue }
     cost = (apostrophes + own_apostrophes, count + 1)
     if best is some(other) {
       if other.cost < cost { continue }
@@ -105,6 +106,11 @@ fn splits_marked_ao(word: [TypedLetter], start: Int) -> Bool {
 
   word[start].number is not none
     or (word.get(start + 1) is some(next) and next.letter is 'r' | 'R' and next.number is not none)
+}
+
+// No syllable may follow one like this, since its colon could be punctuation, as in "chu1qu:ni3".
+fn has_colon_without_number(typed: [TypedLetter]) -> Bool {
+  typed.any(each => each.has_colon) and typed.all(each => each.number is none)
 }
 
 // Returns none unless the letters from `start` up to `end` are exactly one legal syllable.
@@ -224,6 +230,12 @@ pub spec fn is_read_at(syllable: Syllable, word: [TypedLetter], start: Int) -> B
     and is_legal(syllable.letters, syllable.tone, end - start == word.size)
     and spells(word[start..end], syllable)
     and not is_inside_twice_toned_ao(word, start)
+    and (end == word.size or may_be_followed(word[start..end]))
+}
+
+// A syllable that's typed with "u:" needs a tone number if another comes after it.
+spec fn may_be_followed(typed: [TypedLetter]) -> Bool {
+  (every each in typed { not each.has_colon }) or any each in typed { each.number is not none }
 }
 
 // Whether `at` is the o of an "ao" or "aor" that has a mark on its a, and a number after it.

@@ -10,6 +10,7 @@ const longest_ending = 4
 // A letter, with the mark that's on it, and the number and the apostrophe that follow it.
 pub data TypedLetter {
   letter: Char,
+  has_colon: Bool = false,  // This is true of a ü that was typed as "u:".
   mark: Tone? = none,
   number: Tone? = none,
   has_apostrophe: Bool = false,
@@ -89,7 +90,7 @@ fn TypedLetter.followed_by(self, sign: Char) -> TypedLetter? {
     return TypedLetter { ..self, mark: tone }
   }
 
-  TypedLetter { ..self, letter: try accented(@letter, sign) }
+  TypedLetter { ..self, letter: try accented(@letter, sign), has_colon: @has_colon or sign == ':' }
 }
 
 table tone_of_number(digit: Char) -> Tone? {
@@ -171,8 +172,10 @@ pub spec fn with_sign(typed: TypedLetter, sign: Char) -> TypedLetter? {
     (_, none, '\u{301}') => TypedLetter { ..typed, mark: :second }
     (_, none, '\u{30c}' | '\u{306}') => TypedLetter { ..typed, mark: :third }
     (_, none, '\u{300}') => TypedLetter { ..typed, mark: :fourth }
-    ('u', _, '\u{308}' | ':' | 'u' | 'U') => TypedLetter { ..typed, letter: 'ü' }
-    ('U', _, '\u{308}' | ':' | 'u' | 'U') => TypedLetter { ..typed, letter: 'Ü' }
+    ('u', _, '\u{308}' | 'u' | 'U') => TypedLetter { ..typed, letter: 'ü' }
+    ('U', _, '\u{308}' | 'u' | 'U') => TypedLetter { ..typed, letter: 'Ü' }
+    ('u', _, ':') => TypedLetter { ..typed, letter: 'ü', has_colon: true }
+    ('U', _, ':') => TypedLetter { ..typed, letter: 'Ü', has_colon: true }
     ('e', _, '\u{302}') => TypedLetter { ..typed, letter: 'ê' }
     ('E', _, '\u{302}') => TypedLetter { ..typed, letter: 'Ê' }
     else => none

@@ -25,7 +25,9 @@ pub proof fn syllables_decide(typed: [Char], word: [TypedLetter], syllables: [Sy
   last_syllable_decides(last, word, word.size - last.letters.size)
 }
 
-spec fn is_bare(typed: TypedLetter) -> Bool { typed == TypedLetter { letter: typed.letter } }
+spec fn is_bare(typed: TypedLetter) -> Bool {
+  typed.mark is none and typed.number is none and not typed.has_apostrophe
+}
 
 spec fn ends_in_initial(word: [TypedLetter]) -> Bool {
   word.last() is some(last) and is_bare(last) and may_precede_umlaut(last.letter)

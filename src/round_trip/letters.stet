@@ -29,6 +29,7 @@ spec fn apostrophe_keys(typed: TypedLetter) -> [Char] {
 
 pub spec fn is_writable(typed: TypedLetter) -> Bool {
   typed.letter is 'a'..='u' | 'w'..='z' | 'ü' | 'ê' | 'A'..='U' | 'W'..='Z' | 'Ü' | 'Ê'
+    and not typed.has_colon
     and typed.mark != some(:neutral)
 }
 
