@@ -61,3 +61,9 @@ test "a colon between any two syllables is kept, unless it makes them one" {
     }
   }
 }
+
+test "a raised digit makes its word unreadable" { expect_refused(each("ni³hao³", "ni3hao3²")) }
+
+test "raised digits with no letter are a number" {
+  expect to_marks("ni3hao3 10²") == unreported("nǐhǎo 10²")
+}
