@@ -5,7 +5,7 @@
 - **Should a mark on the wrong vowel show a boundary?** It doesn't, so `Zhōnggúo` is mended to `Zhōngguó`, but `Xīan` becomes `Xiān` and not `Xī'an`. Such words could be divided, or reported.
 - **Should every syllable take the suffix -r?** All but er do, so `nver2` becomes `nüér` and not `nü'ér`, and `Nuerhachi` becomes `Nüerhachi`. It would take a dictionary to list those that really do.
 - **Should `e2r5` be refused?** With marks, é with the suffix -r is spelled like the syllable ér, so it comes back as `er2`. That's an exception to rule 1, if the two count as different syllables.
-- **Should more words be readable?** `m2sha2` (ḿshá), `2027nian2` and `ni３` are reported. Raised numbers, as in `ni³hao³`, are taken for punctuation, so they're neither converted nor reported.
+- **Should more words be readable?** `m2sha2` (ḿshá), `2027nian2` and `ni３` are reported.
 - **Do tone numbers get apostrophes too?** SPEC.md says "any syllable", so they do: `Xī'ān` becomes `Xi1'an1`. Many dictionaries write `Xi1an1`, which is read as well.
 - **Should a word with no tone at all be respelled?** It is, so `Tiananmen` becomes `Tian'anmen`. But English that happens to divide into syllables can't be told from pinyin, so `tea` becomes `te'a`, just as `A4` becomes `À`.
 - **What about three or more third tones in a row?** SPEC.md speaks only of a pair. All but the last become second tones, as in fast speech. A slower speaker groups them by grammar, which the package can't see.
@@ -21,6 +21,7 @@
 
 ## Other rules
 - A word is a run of Latin letters and digits, with any apostrophes inside it. A hyphen ends a word. A number on its own isn't a word, but `2027nian2` is one, and is unreadable.
+- Full-width digits and the raised digits ⁰ to ⁹ are part of a word, and make it unreadable, as in `ni３` and `ni³hao³`. With no letter, as in `10²`, they're a number.
 - A tone number or an apostrophe ends a syllable. Otherwise the division with the fewest apostrophes wins, then the one with the fewest syllables, and then the one whose early syllables are longest, unless a shorter one saves moving a mark. So `fangan` is fan-gan, `xian` is one syllable, and `gǔao` is `gǔ'ao`.
 - Curly apostrophes are read, and straight ones are written. One that isn't needed is dropped, so `ni3'hao3` becomes `nǐhǎo`.
 - A mark on the wrong vowel is moved, and doesn't show a boundary, so `haǒ` is `hǎo` and `xīan` is `xiān`. But a syllable that ends in -er has to have its mark on the e, so `nǚer` is `nǚ'er`. A breve (ă) is read as a third tone.
