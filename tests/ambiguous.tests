@@ -81,3 +81,15 @@ test "each raised digit is treated as a full-width one is, wherever it is in a t
     expect all_conversions(wide.replace("３", raised)) == expected
   }
 }
+
+test "an opening quote ends a word, and is kept" {
+  expect to_marks("shuo1‘ni3hao3’") == unreported("shuō‘nǐhǎo’")
+  expect to_numbers("shuō‘nǐhǎo’") == unreported("shuo1‘ni3hao3’")
+  expect to_marks("xie3‘hao3’", :spoken) == unreported("xiě‘hǎo’")
+  expect to_marks("xie3‘3’") == unreported("xiě‘3’")
+}
+
+test "‘ is still an apostrophe before a, e or o, and the others are before any letter" {
+  expect to_marks("Xi1‘an1 XĪ‘ĀN ni3’hao3") == unreported("Xī'ān XĪ'ĀN nǐhǎo")
+  expect to_marks("ni3'hao3 ni3ʼhao3 Xi1‘a\u{304}n") == unreported("nǐhǎo nǐhǎo Xī'ān")
+}
