@@ -9,7 +9,10 @@ must not panic
 
 part proofs/pinyin
 
-import ./src/pieces { Piece, cut, is_unreadable, read_pieces, unreadable_words, written_piece }
+import ./src/accents { parts_of }
+import ./src/pieces {
+  Piece, cut, is_unreadable, is_word, read_pieces, unreadable_words, written_piece,
+}
 import ./src/round_trip/contents { listed }
 import ./src/round_trip/texts
 import ./src/sandhi
@@ -59,6 +62,14 @@ pub proof fn round_trip(text: Str, neutral: NeutralTone) {
 
   converts_alike(text, :marks, :numbers(neutral))
   converts_alike(text, :numbers(neutral), :marks)
+}
+
+// Only words are ever respelled, and no word takes in a ‘ unless the next letter is a, e or o. So
+// any other ‘ is kept.
+pub proof fn keeps_opening_quotes(text: Str) {
+  claim every piece in cut(text.char_list()) { not is_word(piece) or has_no_opening_quote(piece) }
+
+  opening_quotes_end_words(text.char_list())
 }
 
 fn convert(text: Str, tones: Tones, style: Style) -> Conversion {
@@ -132,4 +143,13 @@ spec fn keeps_letters_and_tones(converted: Str, text: Str, tones: Tones) -> Bool
 spec fn reports_unreadable_words(conversion: Conversion, text: Str) -> Bool {
   conversion.unreadable.map(word => word.char_list())
     == cut(text.char_list()).filter(piece => is_unreadable(piece))
+}
+
+// Each ‘ has an a, e or o straight after it, in either case and with any accents.
+spec fn has_no_opening_quote(word: [Char]) -> Bool {
+  every at, char in word {
+    if char == '‘' {
+      word.get(at + 1) is some(next) and parts_of(next)[0] is 'a' | 'e' | 'o' | 'A' | 'E' | 'O'
+    }
+  }
 }

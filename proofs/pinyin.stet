@@ -8,6 +8,19 @@ proof fn unreadable_pieces(all: [Piece]) {
     == all.map(piece => piece.typed).filter(piece => is_unreadable(piece))
 }
 
+proof fn opening_quotes_end_words(text: [Char]) {
+  decreases text.size
+  claim every piece in cut(text) { not is_word(piece) or has_no_opening_quote(piece) }
+
+  if not text.is_empty() {
+    end = pieces.piece_end(text, 1)
+    texts.where_a_piece_ends(text, 1, end)
+    prove not pieces.is_letter_or_digit('‘')
+    prove not is_word(text[..end]) or has_no_opening_quote(text[..end])
+    opening_quotes_end_words(text[end..])
+  }
+}
+
 proof fn converts_alike(text: Str, first: Style, second: Style) {
   claim convert(convert(text, :written, first).text, :written, second)
     == convert(text, :written, second)

@@ -2,6 +2,7 @@
 // come out right or be refused.
 
 import pinyin { Conversion, NeutralTone, Tones, to_marks, to_numbers }
+import unicode
 import ../src/inventory
 
 const spellings: List<Text> = inventory.syllables.keys()
@@ -92,4 +93,24 @@ test "an opening quote ends a word, and is kept" {
 test "‘ is still an apostrophe before a, e or o, and the others are before any letter" {
   expect to_marks("Xi1‘an1 XĪ‘ĀN ni3’hao3") == unreported("Xī'ān XĪ'ĀN nǐhǎo")
   expect to_marks("ni3'hao3 ni3ʼhao3 Xi1‘a\u{304}n") == unreported("nǐhǎo nǐhǎo Xī'ān")
+}
+
+test "a ‘ separates what's on either side of it, unless an a, e or o of any kind comes next" {
+  set_time_limit(120s)
+  for code in 0..0x11_0000 {
+    char = Char.of(u32(code)) else continue
+    if unicode.category(char) is :unassigned | :private_use { continue }
+    quoted = "{char}o3"
+    if "aeoAEO".has(unicode.nfd(quoted)[0]) {
+      as_apostrophe = to_marks("ni3'{quoted}")
+      if as_apostrophe.unreadable.is_empty() {
+        expect to_marks("ni3‘{quoted}") == as_apostrophe
+      } else {
+        expect_refused("ni3‘{quoted}")
+      }
+    } else {
+      alone = to_marks(quoted, :spoken)
+      expect to_marks("ni3‘{quoted}", :spoken) == Conversion { ..alone, text: "nǐ‘{alone.text}" }
+    }
+  }
 }

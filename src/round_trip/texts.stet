@@ -133,7 +133,7 @@ proof fn first_cut_stays(typed: [Char], rest: [Char], spelled: [Char], new_rest:
   }
 }
 
-proof fn where_a_piece_ends(text: [Char], start: Int, end: Int) {
+pub proof fn where_a_piece_ends(text: [Char], start: Int, end: Int) {
   require 1 <= start <= end <= text.size
   decreases end - start
   claim (piece_end(text, start) == end)
