@@ -1,7 +1,6 @@
 # Notes
 
 ## Open questions
-- **Should ‘ inside a word be an opening quote?** It's read as an apostrophe, since keyboards produce it for one. So `shuo1‘ni3hao3’` becomes `shuōnǐhǎo’`, unreported. It could end the word unless a, e or o follows.
 - **Should a mark on the wrong vowel show a boundary?** It doesn't, so `Zhōnggúo` is mended to `Zhōngguó`, but `Xīan` becomes `Xiān` and not `Xī'an`. Such words could be divided, or reported.
 - **Should every syllable take the suffix -r?** All but er do, so `nver2` becomes `nüér` and not `nü'ér`, and `Nuerhachi` becomes `Nüerhachi`. It would take a dictionary to list those that really do.
 - **Should `e2r5` be refused?** With marks, é with the suffix -r is spelled like the syllable ér, so it comes back as `er2`. That's an exception to rule 1, if the two count as different syllables.
@@ -18,12 +17,14 @@
 4. A word that can be divided into legal syllables is converted, and loses no letter.
 5. A word that can't be is left unchanged and reported, and whatever lies between words is left unchanged too.
 6. A tone changes only when I ask for spoken tones, and then only a third tone before another third, which becomes a second.
+7. A `‘` is never dropped or changed, unless the next letter is a, e or o.
 
 ## Other rules
 - A word is a run of Latin letters and digits, with any apostrophes inside it. A hyphen ends a word. A number on its own isn't a word, but `2027nian2` is one, and is unreadable.
 - Full-width digits and the raised digits ⁰ to ⁹ are part of a word, and make it unreadable, as in `ni３` and `ni³hao³`. With no letter, as in `10²`, they're a number.
 - A tone number or an apostrophe ends a syllable. Otherwise the division with the fewest apostrophes wins, then the one with the fewest syllables, and then the one whose early syllables are longest, unless a shorter one saves moving a mark. So `fangan` is fan-gan, `xian` is one syllable, and `gǔao` is `gǔ'ao`.
 - Curly apostrophes are read, and straight ones are written. One that isn't needed is dropped, so `ni3'hao3` becomes `nǐhǎo`.
+- Inside a word, `‘` is an apostrophe only straight before a, e or o, in either case and with any accent. Before any other letter, or a digit, it's punctuation, which ends the word.
 - A mark on the wrong vowel is moved, and doesn't show a boundary, so `haǒ` is `hǎo` and `xīan` is `xiān`. But a syllable that ends in -er has to have its mark on the e, so `nǚer` is `nǚ'er`. A breve (ă) is read as a third tone.
 - A syllable with both a mark and a number is unreadable, even if they agree. A marked a and a numbered o after it count as one syllable, as in `hǎo3`, so `wā'o4` needs its apostrophe.
 - ü is always written as `ü`, except after j, q, x and y, where it's `u`.

@@ -1,9 +1,9 @@
 // Cuts a text into words and what lies between them, reads each word, and writes each piece back.
 
 import unicode
-import ./accents { decomposed, is_accent, is_latin_letter }
+import ./accents { decompose, decomposed, is_accent, is_latin_letter, parts_of }
 import ./division { can_divide, is_best_division }
-import ./syllable { Style, Syllable, spell_word, written_word }
+import ./syllable { Style, Syllable, needs_apostrophe, spell_word, written_word }
 import ./typing { ends_like_u, letters_of }
 
 pub data Piece { typed: [Char], kind: Kind }
@@ -83,6 +83,10 @@ fn is_in_word(text: [Char], at: Int) -> Bool {
   char = text[at]
   if is_letter_or_digit(char) or is_accent(char) { return true }
   if not (at + 1 < text.size and is_letter_or_digit(text[at + 1])) { return false }
+
+  // Where no apostrophe could be needed, this is an opening quote, as in "shuo1‘ni3hao3’".
+  if char == '‘' { return needs_apostrophe(decompose([text[at + 1]])[0]) }
+
   typing.is_apostrophe(char) or (char == ':' and typing.takes_colon(text[..at]))
 }
 
@@ -92,8 +96,7 @@ pub fn is_letter_or_digit(char: Char) -> Bool {
   is_latin_letter(char) or unicode.is_digit(char) or is_raised_digit(char)
 }
 
-// These may be tones, footnotes or Wade–Giles, so a word that has one is reported and not
-// converted.
+// These may be tones, footnotes or Wade–Giles, so a word that has one is reported.
 fn is_raised_digit(char: Char) -> Bool { char is '⁰' | '¹' | '²' | '³' | '⁴'..='⁹' }
 
 // The claims above are written in terms of these definitions.
@@ -127,7 +130,8 @@ pub spec fn continues_piece(text: [Char], at: Int) -> Bool {
   if not starts_word(text) { return not is_letter_or_digit(text[at]) }
   is_letter_or_digit(text[at]) or match text[at] {
     '\u{300}'..='\u{36f}' => true
-    '\'' | '’' | '‘' | 'ʼ' => starts_word(text[at + 1..])
+    '\'' | '’' | 'ʼ' => starts_word(text[at + 1..])
+    '‘' => starts_word(text[at + 1..]) and starts_like_a_e_or_o(text[at + 1..])
     ':' => starts_word(text[at + 1..]) and ends_like_u(decomposed(text[..at]))
     else => false
   }
@@ -135,6 +139,11 @@ pub spec fn continues_piece(text: [Char], at: Int) -> Bool {
 
 pub spec fn starts_word(text: [Char]) -> Bool {
   text.first() is some(char) and is_letter_or_digit(char)
+}
+
+// The letter may be in either case, and have any accents.
+pub spec fn starts_like_a_e_or_o(text: [Char]) -> Bool {
+  text.first() is some(char) and parts_of(char)[0] is 'a' | 'e' | 'o' | 'A' | 'E' | 'O'
 }
 
 pub spec fn is_kind_of(kind: Kind, typed: [Char]) -> Bool {

@@ -3,14 +3,15 @@
 import ../accents { decomposed }
 import ../division { is_division }
 import ../pieces {
-  Piece, continues_piece, cut, is_kind_of, is_reading, is_word, piece_end, starts_word,
-  written_piece,
+  Piece, continues_piece, cut, is_kind_of, is_reading, is_word, piece_end, starts_like_a_e_or_o,
+  starts_word, written_piece,
 }
 import ../sandhi { only_raises_thirds }
 import ../syllable { Style, Syllable, written_word }
 import ../typing { TypedLetter, ends_like_u, letters_of }
 import ./colons { syllables_decide }
 import ./letters { is_one_word }
+import ./quotes { first_syllable_decides }
 import ./words { are_legal, is_legal_word }
 
 // `given` is what a text was read as, `changed` is the same with any spoken tones, and `again` is
@@ -49,11 +50,12 @@ proof fn piece_reads_back(given: Piece, changed: Piece, style: Style, again: Pie
   if changed.kind is :pinyin(syllables) { words.word_reads_back(syllables, style, again.kind) }
 }
 
-// Whether a new spelling would end where the typed one did, whatever comes after it.
+// Whether a new spelling would start and end where the typed one did, whatever is around it.
 spec fn can_replace(spelled: [Char], typed: [Char]) -> Bool {
   spelled == typed
     or (is_one_word(spelled)
       and is_word(typed)
+      and starts_like_a_e_or_o(spelled) == starts_like_a_e_or_o(typed)
       and ends_like_u(decomposed(spelled)) == ends_like_u(decomposed(typed)))
 }
 
@@ -71,6 +73,8 @@ pub proof fn piece_can_be_replaced(given: Piece, changed: Piece, style: Style) {
     words.word_is_written(after, style)
     syllables_decide(given.typed, word, before)
     syllables_decide(written_word(after, style), words.typed_word(after, style), after)
+    first_syllable_decides(given.typed, word, before)
+    first_syllable_decides(written_word(after, style), words.typed_word(after, style), after)
   }
 }
 
@@ -89,10 +93,15 @@ proof fn division_is_legal(syllables: [Syllable], word: [TypedLetter], start: In
 spec fn start_alike(a: [Char], b: [Char]) -> Bool {
   if a.is_empty() or b.is_empty() { return a.is_empty() and b.is_empty() }
   if starts_word(b) {
-    starts_word(a)
+    words_start_alike(a, b)
   } else {
-    a[0] == b[0] and starts_word(a[1..]) == starts_word(b[1..])
+    a[0] == b[0] and words_start_alike(a[1..], b[1..])
   }
+}
+
+spec fn words_start_alike(a: [Char], b: [Char]) -> Bool {
+  starts_word(a) == starts_word(b)
+    and if starts_word(b) { starts_like_a_e_or_o(a) == starts_like_a_e_or_o(b) }
 }
 
 proof fn cuts_stay(text: [Char], changed: [Piece], style: Style) {
