@@ -114,3 +114,12 @@ test "a ‘ separates what's on either side of it, unless an a, e or o of any ki
     }
   }
 }
+
+test "the syllable e can't have the suffix -r after its number" {
+  expect_refused(each("e2r5", "e2r", "E2R0", "fei1e2r5", "e5r", "e2rzi5", "e2r'a", "tiane2r5"))
+}
+
+test "an e and an r are still read in any other order or syllable" {
+  expect to_marks("er2, e2 r5, ge1r5, e4ren2") == unreported("ér, é r, gēr, èrén")
+  expect to_marks("xie2r5 a1r e4ran fei1er2") == unreported("xiér ār èran fēi'ér")
+}
