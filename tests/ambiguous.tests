@@ -123,3 +123,33 @@ test "an e and an r are still read in any other order or syllable" {
   expect to_marks("er2, e2 r5, ge1r5, e4ren2") == unreported("ér, é r, gēr, èrén")
   expect to_marks("xie2r5 a1r e4ran fei1er2") == unreported("xiér ār èran fēi'ér")
 }
+
+test "a syllable with the suffix -r survives the round trip, or is refused if it spells another" {
+  (before, after) = each(("", ""), ("fei1", ""), ("", "men5"), ("fei1", "men5"))
+  suffix = each("r", "r5", "R0")
+  for stem in spellings.filter(spelling => spelling != "er") {
+    for cased in [stem, unicode.upper(stem)] {
+      for tone in 0..=5 {
+        typed = "{before}{cased}{tone}{suffix}{after}"
+        if inventory.syllables.has("{stem}r") {
+          expect_refused(typed)
+        } else {
+          back = to_numbers(to_marks(typed).text, neutral: :five).text.replace("'", "")
+          expect back == "{before}{cased}{suffix[..1]}{if tone == 0 { 5 } else { tone }}{after}"
+        }
+      }
+    }
+  }
+}
+
+// Looking for another division would turn "tiane2r5" into ti-a-ner2, and report nothing.
+test "the suffix -r doesn't change whether an e is read as a syllable of its own" {
+  for first in spellings {
+    plain = to_marks("{first}e2").text
+    if plain.ends_with("'é") {
+      expect_refused("{first}e2r5")
+    } else {
+      expect to_marks("{first}e2r5") == unreported("{plain}r")
+    }
+  }
+}
