@@ -3,7 +3,6 @@
 ## Open questions
 - **Should a mark on the wrong vowel show a boundary?** It doesn't, so `Zhōnggúo` is mended to `Zhōngguó`, but `Xīan` becomes `Xiān` and not `Xī'an`. Such words could be divided, or reported.
 - **Should every syllable take the suffix -r?** All but er do, so `nver2` becomes `nüér` and not `nü'ér`, and `Nuerhachi` becomes `Nüerhachi`. It would take a dictionary to list those that really do.
-- **Should `e2r5` be refused?** With marks, é with the suffix -r is spelled like the syllable ér, so it comes back as `er2`. That's an exception to rule 1, if the two count as different syllables.
 - **Should more words be readable?** `m2sha2` (ḿshá), `2027nian2` and `ni３` are reported.
 - **Do tone numbers get apostrophes too?** SPEC.md says "any syllable", so they do: `Xī'ān` becomes `Xi1'an1`. Many dictionaries write `Xi1an1`, which is read as well.
 - **Should a word with no tone at all be respelled?** It is, so `Tiananmen` becomes `Tian'anmen`. But English that happens to divide into syllables can't be told from pinyin, so `tea` becomes `te'a`, just as `A4` becomes `À`.
@@ -14,8 +13,8 @@
 1. Converting to marks and back keeps every syllable and its marked tone.
 2. Each tone mark is on the proper vowel.
 3. An apostrophe precedes any syllable inside a word that starts with a, e or o.
-4. A word that can be divided into legal syllables is converted, and loses no letter.
-5. A word that can't be is left unchanged and reported, and whatever lies between words is left unchanged too.
+4. A word that can be divided into legal syllables is converted, and loses no letter, unless a rule below makes it unreadable.
+5. An unreadable word is reported and left exactly as it was typed, in either style and with any option. Whatever lies between words is left unchanged too.
 6. A tone changes only when I ask for spoken tones, and then only a third tone before another third, which becomes a second.
 7. A `‘` is never dropped or changed, unless the next letter is a, e or o.
 
@@ -30,7 +29,7 @@
 - ü is always written as `ü`, except after j, q, x and y, where it's `u`.
 - `u:` means ü only after l, n, j, q, x or y, and before a letter or a digit. If that word also has a tone mark (`chūqu:nǐ`), or a 5, a 0 or a finished ü before the colon (`lu5:ni3`, `nu:5:ni3`, `lv:ni3`), it's unreadable, since the colon could be punctuation.
 - A syllable with such a `u:` needs a tone number, 0 to 5, if another follows it in the word. So `chu1qu:ni3` and `lu:xing2` are unreadable, but `lu:e4duo2` and `ce4lu:e` are read.
-- The suffix -r is part of its syllable, so `na3r5` comes back as `nar3`, and `e2r5` as `er2`.
+- The suffix -r is part of its syllable, so `na3r5` comes back as `nar3`. A word is unreadable if its winning division has the syllable e, then a tone number from 0 to 5, and then the suffix, as `e2r5` and `tiane2r` do. Marks couldn't tell that from er.
 - The interjections m, n, ng, hm, hng and ê, and an r with no tone (`na3 r5`), are legal only as whole words.
 - Third tones affect each other across spaces or a lone ASCII hyphen, but not across other punctuation, another script, a tab, a line break, a number or an unreadable word. The tone changes of 一 and 不 aren't shown.
 - Converted words are in Unicode's composed form (NFC), whichever form they were typed in.

@@ -44,6 +44,27 @@ pub fn divide(word: [TypedLetter]) -> List<Syllable>? {
   syllables
 }
 
+// Whether one of a word's syllables was typed as e, a tone number and the suffix -r. Tone marks
+// couldn't tell that "e2r5" from "er2".
+//
+// This is asked once the word is divided. If `divide` avoided such a syllable, it would settle for
+// a worse division, and read "tiane2r5" as ti-a-ner.
+pub fn has_e_with_suffix(syllables: [Syllable], word: [TypedLetter]) -> Bool {
+  proved require is_division(syllables, word, 0)
+  claim result == has_suffixed_e(syllables, word, 0)
+
+  var start = 0
+  for at, syllable in syllables {
+    invariant is_division(syllables[at..], word, start)
+    invariant has_suffixed_e(syllables[at..], word, start) == has_suffixed_e(syllables, word, 0)
+
+    if syllable.letters is ['e' | 'E', 'r' | 'R'] and word[start].number is not none { return true }
+    start += syllable.letters.size
+  }
+
+  false
+}
+
 // Extends the plans for the later positions by one syllable.
 fn best_plan(word: [TypedLetter], start: Int, plans: [Plan?]) -> Plan? {
   require 0 <= start < word.size and plans.size == word.size
@@ -207,6 +228,27 @@ fn has_tone(typed: TypedLetter) -> Bool { typed.mark is not none or typed.number
 
 pub spec fn can_divide(word: [TypedLetter]) -> Bool {
   any syllables: List<Syllable> { is_division(syllables, word, 0) }
+}
+
+// Whether the word can be divided, with no e that has the suffix -r after its number. That can
+// depend on how a tie is broken, which only `divide` says. The size is that of the largest list
+// that code can be given.
+pub spec fn is_readable(word: [TypedLetter]) -> Bool {
+  can_divide(word)
+    and not (word.size <= 1 << 48
+      and divide(word) is some(chosen)
+      and has_suffixed_e(chosen, word, 0))
+}
+
+pub spec fn has_suffixed_e(syllables: [Syllable], word: [TypedLetter], start: Int) -> Bool {
+  first = syllables.first() else return false
+  end = start + first.letters.size
+  (0 <= start < end <= word.size and is_suffixed_e(word[start..end]))
+    or has_suffixed_e(syllables[1..], word, end)
+}
+
+spec fn is_suffixed_e(typed: [TypedLetter]) -> Bool {
+  typed is [stem, _] and stem.letter is 'e' | 'E' and stem_size(typed) == 1
 }
 
 // No other division has fewer apostrophes to add, or as few and fewer syllables.

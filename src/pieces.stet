@@ -2,7 +2,7 @@
 
 import unicode
 import ./accents { decompose, decomposed, is_accent, is_latin_letter, parts_of }
-import ./division { can_divide, is_best_division }
+import ./division { is_best_division, is_readable }
 import ./syllable { Style, Syllable, needs_apostrophe, spell_word, written_word }
 import ./typing { ends_like_u, letters_of }
 
@@ -55,6 +55,7 @@ fn classify(typed: [Char]) -> Kind {
   if not typed.any(is_latin_letter) { return :other }
   letters = typing.read_letters(typed) else return :unreadable
   syllables = division.divide(letters) else return :unreadable
+  if division.has_e_with_suffix(syllables, letters) { return :unreadable }
   :pinyin(syllables)
 }
 
@@ -150,8 +151,10 @@ pub spec fn is_kind_of(kind: Kind, typed: [Char]) -> Bool {
   match kind {
     :other => not is_word(typed)
     :unreadable => is_unreadable(typed)
-    :pinyin(syllables) =>
-      is_word(typed) and letters_of(typed) is some(letters) and is_best_division(syllables, letters)
+    :pinyin(syllables) => is_word(typed)
+      and letters_of(typed) is some(letters)
+      and is_readable(letters)
+      and is_best_division(syllables, letters)
   }
 }
 
@@ -159,9 +162,9 @@ pub spec fn is_word(piece: [Char]) -> Bool {
   any char in piece { is_latin_letter(char) }
 }
 
-// Whether a piece is a word that can't be divided into legal syllables.
+// Whether a piece is a word that can't be divided into legal syllables, or has one like "e2r5".
 pub spec fn is_unreadable(piece: [Char]) -> Bool {
-  is_word(piece) and not (letters_of(piece) is some(letters) and can_divide(letters))
+  is_word(piece) and not (letters_of(piece) is some(letters) and is_readable(letters))
 }
 
 pub spec fn written_piece(piece: Piece, style: Style) -> [Char] {
