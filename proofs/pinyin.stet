@@ -28,9 +28,7 @@ proof fn converts_alike(text: Str, first: Style, second: Style) {
   between = convert(text, :written, first).text
   given = read_pieces(text.char_list())
   again = read_pieces(between.char_list())
-  prove pieces.is_reading(again, between.char_list())
   written_alike(again, given, second)
-  unreadable_pieces(again)
 
   direct = convert(text, :written, second)
   indirect = convert(between, :written, second)

@@ -23,6 +23,7 @@ pub fn divide(word: [TypedLetter]) -> List<Syllable>? {
 
   var plans = List<Plan?>.filled(word.size, none)
   for start in reverse 0..word.size {
+    // Every later position already has its best plan.
     invariant plans.size == word.size
       and every at in start..word.size { is_right(plans[at], word, at, plans) }
 

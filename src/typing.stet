@@ -201,8 +201,6 @@ pub spec fn may_precede_umlaut(letter: Char) -> Bool {
 proof fn only_ending_matters(before: [Char]) {
   spec start = max(before.size - longest_ending, 0)
   claim ends_like_u(decomposed(before[start..])) == ends_like_u(decomposed(before))
-
-  accents.decomposed_is_no_shorter(before[start..])
 }
 
 // Once a key is refused, so is the whole word.

@@ -40,7 +40,6 @@ proof fn first_is_no_shorter(a: [Syllable], b: [Syllable], word: [TypedLetter], 
   end = start + size
   if size < b[0].letters.size {
     prove is_clear_division(b[1..], word, start + b[0].letters.size)
-    prove a.size > 1 and is_read_at(a[1], word, end) and missing_at(word, end) == 0
     shape_in_word(a[0], word, start)
     shape_in_word(a[1], word, end)
     shape_in_word(b[0], word, start)
@@ -93,6 +92,5 @@ proof fn shape_in_word(syllable: Syllable, word: [TypedLetter], start: Int) {
 
   if has_clear_edges(spelling) and spelling.find_where(is_vowel) is some(first) {
     prove is_vowel(word[start + first].letter)
-    prove has_edges(word, start, end)
   }
 }

@@ -102,7 +102,6 @@ proof fn last_syllable_decides(last: Syllable, word: [TypedLetter], start: Int) 
   size = last.letters.size
   spelling = last.letters.map(lower)
   shape_of_legal(last.letters, last.tone, start == 0)
-  unfold spells(word[start..word.size], last)
   prove spelling[0] == lower(word[start].letter)
   prove every at in 0..size {
     last.letters[at] == word[start + at].letter
@@ -112,13 +111,11 @@ proof fn last_syllable_decides(last: Syllable, word: [TypedLetter], start: Int) 
 
   if ends_in_u(word) {
     prove size >= 2 and is_vowel(spelling[size - 1]) and not is_vowel(spelling[size - 2])
-    prove has_clear_edges(spelling)
     prove every at in 0..size - 1 {
       not is_vowel(spelling[at]) and not is_vowel(last.letters[at])
     }
 
-    prove is_vowel(last.letters[size - 1])
-    prove every each in word[start..word.size] { each.mark is none }
+    // The u is the only vowel, and it has no tone, so the syllable has none.
     prove last.tone is :neutral
   }
 }

@@ -17,7 +17,6 @@ pub proof fn first_syllable_decides(typed: [Char], word: [TypedLetter], syllable
 
   first_key_decides(decomposed(typed), word)
   unfold spells(word[0..syllables[0].letters.size], syllables[0])
-  accents.decomposed_join(typed[..1], typed[1..])
   prove typed == [typed[0]] + typed[1..]
 }
 

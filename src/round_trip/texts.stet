@@ -67,7 +67,6 @@ pub proof fn piece_can_be_replaced(given: Piece, changed: Piece, style: Style) {
   if given.kind is :pinyin(before)
       and changed.kind is :pinyin(after)
       and letters_of(given.typed) is some(word) {
-    accents.decomposed_is_no_shorter(given.typed)
     division_is_legal(before, word, 0)
 
     words.word_is_written(after, style)
