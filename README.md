@@ -20,7 +20,7 @@ fn main() {
 }
 ```
 
-Both functions read either style, or a mix, and neither can fail. They return the converted `text`, and a list of the `unreadable` words, which they leave unchanged. Capitals, punctuation and other scripts are kept, except that a single quote inside a word is read as an apostrophe, and a colon in `u:` may be read as part of ü. So put a space before an opening quote, and after a colon. demo/main.stet is a program that uses the package.
+Both functions read either style, or a mix, and neither can fail. They return the converted `text`, and a list of the `unreadable` words, which they leave unchanged. Capitals, punctuation and other scripts are kept, within the limits below. demo/main.stet is a program that uses the package.
 
 | Option | What it does |
 |-|-|
@@ -31,8 +31,27 @@ Both functions read either style, or a mix, and neither can fail. They return th
 |-|-|
 | ü | `nü3`, `nv3`, `nu:3` or `nuu3`, and also `lue4` and `nue4` |
 | A ü with no tone, at the end of a word | `nü`, `nv`, `nuu` or `nu:5`, but not `nu:` |
+| A ü with no tone, before another syllable | `lüxing2`, `lvxing2`, `luuxing2` or `lu:5xing2`, but not `lu:xing2` |
 | A neutral tone | `ma`, `ma5` or `ma0` |
 | The suffix -r | `nar3`, `na3r` or `na3r5` |
+
+## Limits
+These could mean two things, so they're reported as unreadable.
+
+| Refused | Type instead |
+|-|-|
+| `u:` in a syllable with no tone number, before another: `chu1qu:ni3`, `lu:xing2` | `chu1qu: ni3`, `lu:3xing2` or `lvxing2` |
+| A raised digit in a word: `ni³hao³`, `ni3hao3²` | `ni3hao3`, with a space before any footnote |
+| The syllable e, its number and then the suffix -r: `e2r5`, `e2r` | `e2 r5`, or `er2` for the syllable ér |
+
+These are read one way, and aren't reported.
+
+| Limit | Type instead |
+|-|-|
+| A colon that makes a whole syllable with what follows is read as ü: `chu1qu:an1` is `chūquān` | `chu1qu: an1` |
+| A quote that could be an apostrophe is read as one: `shuo1‘ai4’`, `shuo1'ni3'` | `shuo1 ‘ai4’`, `shuo1 'ni3'` |
+| `Xīan` and `nver2` are each read as one syllable | `Xī'an`, `nv'er2` or `nv3er2` |
+| With spoken tones, of three or more third tones in a row, all but the last change | A comma at the pause, as in `wo3, hen3 hao3` |
 
 Pass it the pinyin field of a card, and not the translation. English that happens to divide into syllables is taken for pinyin, so `tea` becomes `te'a`. NOTES.md has the finer rules.
 
@@ -42,17 +61,18 @@ These hold of `to_marks` and `to_numbers`, for every text. Their claims are in p
 - With written tones, converting to marks and back gives the same text and unreadable words as converting straight to numbers. So does converting the other way around.
 - The result is in the style that you asked for, and reads back as the same syllables with the same tones. With spoken tones, the only difference is that a third tone becomes a second before another third, in its word or across spaces, a lone `-` or a suffix that stands apart (`na3 r5 you3`).
 - Written tones never change: the tone numbers 1 to 4 and the tone marks in the result give the same tones, in the same order, as those in your text. Leaving accents aside, the letters from a to z are the same too, apart from u and v, which can stand for ü.
-- A word is reported exactly when it can't be divided into legal syllables. It's left unchanged, and so is the text between words. NOTES.md says where a word ends, and which ways of typing count.
+- A word is reported exactly when it can't be divided into legal syllables, or is one of the three kinds that are refused above. It's left unchanged with any option, and so is the text between words. NOTES.md says where a word ends, and which ways of typing count.
+- A `‘` is never dropped or changed, unless the next letter is a, e or o.
 - Each mark is on an a if there is one, or else on an e or an o, or else on the last vowel.
 - A syllable has an apostrophe before it exactly when it's inside a word and starts with a, e or o.
 - Of the ways to divide a word, the chosen one has the fewest apostrophes to add, and then the fewest syllables.
 
-The proofs take as given the list of legal syllables, Stet's own libraries, and Unicode's tables of letters and accents. The rules for typing a syllable and for ending a word are written once as code and once as definitions, which are proved to agree. That they're the rules people follow is only tested. So "the same syllables" means those that your text is read as, which may not be the ones you meant: `xīan` is read as one syllable, and `e2r5` as `er2`.
+The proofs take as given the list of legal syllables, Stet's own libraries, and Unicode's tables of letters and accents. The rules for typing a syllable and for ending a word are written once as code and once as definitions, which are proved to agree. That they're the rules people follow is only tested. So "the same syllables" means those that your text is read as, which may not be the ones you meant: `xīan` is read as one syllable.
 
 ## What's only tested
 - The chart has the right syllables, with and without the suffix -r. It's compared with the readings of real characters in tests/readings.txt, of which 411 come from ICU and 7 were added by hand.
-- Which characters count as Latin letters and digits, and that a syllable is legal in capitals too. The code and the definitions share these rules.
+- Which characters count as Latin letters and digits, including the raised ones, and that a syllable is legal in capitals too. The code and the definitions share these rules.
 - Accents are taken off as Unicode's NFD does, and converted words are in its composed form (NFC).
 - Which letter takes the mark in an interjection with no vowel, such as ńg.
-- Of two divisions that are equally good, the one with longer early syllables wins, unless the other saves moving a mark. Words with no tones are compared with a model that tries every division.
+- Of two divisions that are equally good, the one with longer early syllables wins, unless the other saves moving a mark. Words with no tones are compared with a model that tries every division. The proof of the rule for `e2r5` takes the winner of a tie from the code.
 - A very long word is converted quickly.

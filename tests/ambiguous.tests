@@ -153,3 +153,13 @@ test "the suffix -r doesn't change whether an e is read as a syllable of its own
     }
   }
 }
+
+// These are the limits that README.md lists, each with what it says to type instead.
+test "typing that could mean two things is read one way, and the other can be typed too" {
+  expect to_marks("chu1qu:an1, chu1qu: an1") == unreported("chūquān, chūqu: ān")
+  expect to_marks("shuo1‘ai4’, shuo1 ‘ai4’") == unreported("shuō'ài’, shuō ‘ài’")
+  expect to_marks("shuo1'ni3', shuo1 'ni3'") == unreported("shuōnǐ', shuō 'nǐ'")
+  expect to_marks("Xīan, Xī'an, nver2, nv'er2") == unreported("Xiān, Xī'an, nüér, nü'ér")
+  expect to_marks("wo3 hen3 hao3", :spoken) == unreported("wó hén hǎo")
+  expect to_marks("wo3, hen3 hao3", :spoken) == unreported("wǒ, hén hǎo")
+}
