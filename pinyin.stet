@@ -28,8 +28,8 @@ pub type NeutralTone = syllable.NeutralTone
 pub data Conversion {
   text: Text,
 
-  // The words that couldn't be divided into legal syllables, in order and with any repeats. They're
-  // left in the text as they were typed.
+  // The words that couldn't be divided into legal syllables, or that README.md lists as refused, in
+  // order and with any repeats. They're left in the text as they were typed.
   unreadable: List<Text>,
 }
 
@@ -139,7 +139,7 @@ spec fn keeps_letters_and_tones(converted: Str, text: Str, tones: Tones) -> Bool
       or listed(:tones, converted.char_list()) == listed(:tones, text.char_list()))
 }
 
-// The words that are reported are exactly those that can't be divided, in order.
+// The words that are reported are exactly the unreadable ones, in order.
 spec fn reports_unreadable_words(conversion: Conversion, text: Str) -> Bool {
   conversion.unreadable.map(word => word.char_list())
     == cut(text.char_list()).filter(piece => is_unreadable(piece))
