@@ -1,7 +1,7 @@
 # Notes
 
 ## Open questions
-- **Should lowered and circled digits be refused, as raised ones are?** They're taken for punctuation. So `ni₃hao₃` and `ni③` aren't reported, and with 5 for neutral tones the first becomes `ni5₃hao5₃`.
+- **What should a mismatch name when the pinyin repeats only the start of a Latin word?** It names the place where the word starts, so `OK` and `O X` are a mismatch of `OK` and `O`, and not of `OK` and `X`.
 
 ## Rules that must always hold
 1. Converting to marks and back keeps every syllable and its marked tone.
@@ -11,10 +11,14 @@
 5. An unreadable word is reported and left exactly as it was typed, in either style and with any option. Whatever lies between words is left unchanged too.
 6. A tone changes only when I ask for spoken tones, and then only a third tone before another third, which becomes a second.
 7. A `‘` is never dropped or changed, unless the next letter is a, e or o.
+8. Joined together, a conversion's parts are exactly the converted text, and the unreadable ones are exactly the words reported.
+9. A pairing loses nothing. Its segments, joined, are the characters as given, and every Han character is in one that has a syllable. Its syllables are the conversion's, each once and in order, less those used up by a Latin word.
+10. No part or segment is empty. Each run of other text is one part, and each run of characters with no syllable is one segment.
+11. A pairing never passes over an unreadable word or a number.
 
 ## Other rules
 - A word is a run of Latin letters and digits, with any apostrophes inside it. A hyphen ends a word. A number on its own isn't a word, but `2027nian2` is one, and is unreadable.
-- Full-width digits and the raised digits ⁰ to ⁹ are part of a word, and make it unreadable, as in `ni３` and `ni³hao³`. With no letter, as in `10²`, they're a number.
+- Full-width digits, the raised digits ⁰ to ⁹ and the lowered digits ₀ to ₉ are part of a word, and make it unreadable, as in `ni３`, `ni³hao³` and `ni₃hao₃`. With no letter, as in `10²`, they're a number. Circled digits are punctuation.
 - A tone number or an apostrophe ends a syllable. Otherwise the division with the fewest apostrophes wins, then the one with the fewest syllables, and then the one whose early syllables are longest, unless a shorter one saves moving a mark. So `fangan` is fan-gan, `xian` is one syllable, and `gǔao` is `gǔ'ao`.
 - A word with no tone at all is respelled too, so `Tiananmen` becomes `Tian'anmen`. So is anything else that divides into syllables: `tea` becomes `te'a`, and `A4` becomes `À`.
 - Apostrophes are written with tone numbers too, so `Xī'ān` becomes `Xi1'an1`. `Xi1an1` is read as well.
@@ -31,3 +35,6 @@
 - Third tones affect each other across spaces or a lone ASCII hyphen, but not across other punctuation, another script, a tab, a line break, a number or an unreadable word. The tone changes of 一 and 不 aren't shown.
 - With spoken tones, all but the last of three or more third tones in a row become second tones.
 - Converted words are in Unicode's composed form (NFC), whichever form they were typed in.
+- In a pairing, punctuation may come between the words that repeat a Latin word or a number, so `O.K.` repeats `OK`. One word of the pinyin can't repeat two, so `OK` doesn't repeat `O.K.`.
+- A repeat is compared character for character, so `OK` doesn't repeat the full-width `ＯＫ`, and an accent has to be encoded the same way on both sides.
+- A mismatch names a Han character together with its variation selectors, which are the characters that have Unicode's Variation_Selector property.
