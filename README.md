@@ -41,7 +41,7 @@ These could mean two things, so they're reported as unreadable.
 | Refused | Type instead |
 |-|-|
 | `u:` in a syllable with no tone number, before another: `chu1qu:ni3`, `lu:xing2` | `chu1qu: ni3`, `lu:3xing2` or `lvxing2` |
-| A raised digit in a word: `ni³hao³`, `ni3hao3²` | `ni3hao3`, with a space before any footnote |
+| A raised or lowered digit in a word: `ni³hao³`, `ni₃hao₃`, `ni3hao3²` | `ni3hao3`, with a space before any footnote |
 | The syllable e, its number and then the suffix -r: `e2r5`, `e2r` | `e2 r5`, or `er2` for the syllable ér |
 
 These are read one way, and aren't reported.
@@ -71,7 +71,7 @@ The proofs take as given the list of legal syllables, Stet's own libraries, and 
 
 ## What's only tested
 - The chart has the right syllables, with and without the suffix -r. It's compared with the readings of real characters in tests/readings.txt, of which 411 come from ICU and 7 were added by hand.
-- Which characters count as Latin letters and digits, including the raised ones, and that a syllable is legal in capitals too. The code and the definitions share these rules.
+- Which characters count as Latin letters and digits, including the raised and lowered ones, and that a syllable is legal in capitals too. The code and the definitions share these rules.
 - Accents are taken off as Unicode's NFD does, and converted words are in its composed form (NFC).
 - Which letter takes the mark in an interjection with no vowel, such as ńg.
 - Of two divisions that are equally good, the one with longer early syllables wins, unless the other saves moving a mark. Words with no tones are compared with a model that tries every division. The proof of the rule for `e2r5` takes the winner of a tie from the code.

@@ -94,11 +94,14 @@ fn is_in_word(text: [Char], at: Int) -> Bool {
 // This takes in more than pinyin uses, so that "mañana" is one unreadable word, and not the two
 // readable ones on either side of its ñ.
 pub fn is_letter_or_digit(char: Char) -> Bool {
-  is_latin_letter(char) or unicode.is_digit(char) or is_raised_digit(char)
+  is_latin_letter(char) or unicode.is_digit(char) or is_raised_or_lowered_digit(char)
 }
 
-// These may be tones, footnotes or Wade–Giles, so a word that has one is reported.
-fn is_raised_digit(char: Char) -> Bool { char is '⁰' | '¹' | '²' | '³' | '⁴'..='⁹' }
+// These may be tones, footnotes or Wade–Giles, so a word that has one is reported. Circled digits
+// are left as punctuation, since dictionaries number senses with them.
+fn is_raised_or_lowered_digit(char: Char) -> Bool {
+  char is '⁰' | '¹' | '²' | '³' | '⁴'..='⁹' | '₀'..='₉'
+}
 
 // The claims above are written in terms of these definitions.
 

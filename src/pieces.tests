@@ -37,7 +37,7 @@ test "only a Latin letter, a digit, an accent or an apostrophe joins two numbere
     if category is :unassigned | :private_use { continue }
     joins = (category.label.starts_with("L") and unicode.script(char) is :latin)
       or category is :decimal_number
-      or "⁰¹²³⁴⁵⁶⁷⁸⁹".chars.has(char)
+      or "⁰¹²³⁴⁵⁶⁷⁸⁹₀₁₂₃₄₅₆₇₈₉".chars.has(char)
       or char is '\u{300}'..='\u{36f}' | '\'' | '’' | 'ʼ'
     expect (outline("ni3{char}hao3") == "[ni3]{char}[hao3]") != joins
   }

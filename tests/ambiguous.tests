@@ -69,17 +69,21 @@ test "raised digits with no letter are a number" {
   expect to_marks("ni3hao3 10²") == unreported("nǐhǎo 10²")
 }
 
-test "each raised digit is treated as a full-width one is, wherever it is in a text" {
-  raised = each("⁰", "¹", "²", "³", "⁴", "⁵", "⁶", "⁷", "⁸", "⁹")
+test "a lowered digit makes its word unreadable" { expect_refused(each("ni₃hao₃", "ni3hao3₂")) }
+
+test "a circled digit is punctuation" { expect to_marks("①hao3 ②hao4") == unreported("①hǎo ②hào") }
+
+test "each raised or lowered digit is treated as a full-width one is, wherever it is in a text" {
+  digit = Text.from_chars([each("⁰¹²³⁴⁵⁶⁷⁸⁹₀₁₂₃₄₅₆₇₈₉".char_list())])
   chars = "ni3 hǎo ma, Xi1'an1 nu:3 lu: ‘na3r5’ di4-10 好".char_list()
   for at in 0..=chars.size {
     wide = Text.from_chars(chars[..at] + ['３'] + chars[at..])
     expected = all_conversions(wide).map(conversion => Conversion {
-      text: conversion.text.replace("３", raised),
-      unreadable: conversion.unreadable.map(word => word.replace("３", raised)),
+      text: conversion.text.replace("３", digit),
+      unreadable: conversion.unreadable.map(word => word.replace("３", digit)),
     })
 
-    expect all_conversions(wide.replace("３", raised)) == expected
+    expect all_conversions(wide.replace("３", digit)) == expected
   }
 }
 
