@@ -1,7 +1,7 @@
 // Converts romanized Mandarin between tone numbers ("ni3hao3") and tone marks ("nǐhǎo").
 //
-// Both functions read either style, or a mix. They divide each word into legal syllables, and put
-// an apostrophe before each syllable inside it that starts with a, e or o.
+// All its functions read either style, or a mix. They divide each word into legal syllables, and
+// put an apostrophe before each syllable inside it that starts with a, e or o.
 
 pub module
 
@@ -10,13 +10,14 @@ must not panic
 part proofs/pinyin
 
 import ./src/accents { parts_of }
+import ./src/parts
 import ./src/pieces {
   Piece, cut, is_unreadable, is_word, read_pieces, unreadable_words, written_piece,
 }
 import ./src/round_trip/contents { listed }
 import ./src/round_trip/texts
 import ./src/sandhi
-import ./src/syllable { Style }
+import ./src/syllable
 
 // `:written` keeps each tone as it's given. `:spoken` shows a third tone before another third as
 // the second tone that's heard, so that "ni3hao3" becomes "níhǎo".
@@ -24,6 +25,18 @@ pub type Tones = written | spoken
 
 // Whether tone numbers show a neutral tone as "ma" (`:blank`) or as "ma5" (`:five`).
 pub type NeutralTone = syllable.NeutralTone
+
+// `:marks` writes what `to_marks` does, and `:numbers(neutral)` what `to_numbers` does.
+pub type Style = syllable.Style
+
+// 1 to 4, or 5 for the neutral tone.
+pub type ToneNumber = parts.ToneNumber
+
+// A syllable's `text` as shown, the `tone` that's shown, and its `written_tone`.
+pub type Syllable = parts.ShownSyllable
+
+// `:syllable(Syllable)`, `:unreadable(Text)` or `:other(Text)`. Its `text()` is what's shown.
+pub type Part = parts.Part
 
 pub data Conversion {
   text: Text,
@@ -55,6 +68,13 @@ pub fn to_numbers(text: Str, tones: Tones = :written, neutral: NeutralTone = :bl
   convert(text, tones, :numbers(neutral))
 }
 
+// Converts the text, and returns it in parts. None is empty, and each run of other text is one.
+pub fn to_parts(text: Str, style: Style = :marks, tones: Tones = :written) -> List<Part> {
+  chars = text.char_list()
+  given = read_pieces(chars)
+  parts.list_parts(given, with_tones(given, tones), style)
+}
+
 // Converting to marks and back, or to numbers and back, is the same as converting directly.
 pub proof fn round_trip(text: Str, neutral: NeutralTone) {
   claim to_numbers(to_marks(text).text, :written, neutral) == to_numbers(text, :written, neutral)
@@ -84,7 +104,7 @@ fn convert(text: Str, tones: Tones, style: Style) -> Conversion {
   chars = text.char_list()
   var all = read_pieces(chars)
   spec given = all
-  if tones is :spoken { sandhi.apply(edit all) }
+  all = with_tones(all, tones)
 
   proof unreadable_pieces(all)
 
@@ -102,6 +122,11 @@ fn convert(text: Str, tones: Tones, style: Style) -> Conversion {
   proof if tones is :written { contents.lists_agree(:tones, given, all, style) }
 
   Conversion { text: written, unreadable: unreadable_words(all) }
+}
+
+fn with_tones(take all: List<Piece>, tones: Tones) -> List<Piece> {
+  if tones is :spoken { sandhi.apply(edit all) }
+  all
 }
 
 // The claims above are written in terms of these definitions.

@@ -83,7 +83,7 @@ pub fn Syllable.with_number(self, neutral: NeutralTone) -> List<Char> {
   if @tone is :neutral and neutral is :blank { @letters } else { @letters + [@tone.number] }
 }
 
-fn Syllable.spelled(self, style: Style) -> List<Char> {
+pub fn Syllable.spelled(self, style: Style) -> List<Char> {
   claim result == written(self, style)
 
   match style {
