@@ -10,7 +10,8 @@ must not panic
 part proofs/pinyin
 
 import ./src/accents { parts_of }
-import ./src/parts
+import ./src/pairing
+import ./src/parts { Token }
 import ./src/pieces {
   Piece, cut, is_unreadable, is_word, read_pieces, unreadable_words, written_piece,
 }
@@ -37,6 +38,13 @@ pub type Syllable = parts.ShownSyllable
 
 // `:syllable(Syllable)`, `:unreadable(Text)` or `:other(Text)`. Its `text()` is what's shown.
 pub type Part = parts.Part
+
+// Some of a card's `characters`, and their `syllable` if they have one.
+pub type Segment = pairing.Segment
+
+// What comes next in the `characters` and in the `pinyin`, at the first place where they can't be
+// paired. It's none for a side that has run out.
+pub type Mismatch = pairing.Mismatch
 
 pub data Conversion {
   text: Text,
@@ -70,9 +78,18 @@ pub fn to_numbers(text: Str, tones: Tones = :written, neutral: NeutralTone = :bl
 
 // Converts the text, and returns it in parts. None is empty, and each run of other text is one.
 pub fn to_parts(text: Str, style: Style = :marks, tones: Tones = :written) -> List<Part> {
-  chars = text.char_list()
-  given = read_pieces(chars)
-  parts.list_parts(given, with_tones(given, tones), style)
+  parts.list_parts(read_tokens(text, style, tones))
+}
+
+// Cuts a card's characters into segments, and gives each Han character the next syllable of the
+// pinyin. Whether it really has that reading isn't checked. README.md has the rules.
+pub fn pair(
+  characters: Str,
+  pinyin: Str,
+  style: Style = :marks,
+  tones: Tones = :written,
+) -> List<Segment> fails Mismatch {
+  pairing.list_segments(characters.char_list(), read_tokens(pinyin, style, tones))
 }
 
 // Converting to marks and back, or to numbers and back, is the same as converting directly.
@@ -122,6 +139,12 @@ fn convert(text: Str, tones: Tones, style: Style) -> Conversion {
   proof if tones is :written { contents.lists_agree(:tones, given, all, style) }
 
   Conversion { text: written, unreadable: unreadable_words(all) }
+}
+
+fn read_tokens(text: Str, style: Style, tones: Tones) -> List<Token> {
+  chars = text.char_list()
+  given = read_pieces(chars)
+  parts.list_tokens(given, with_tones(given, tones), style)
 }
 
 fn with_tones(take all: List<Piece>, tones: Tones) -> List<Piece> {

@@ -1,6 +1,6 @@
 // Lists a converted text's syllables, with their tones, and what lies between them.
 
-import ./pieces { Piece }
+import ./pieces { Piece, is_letter_or_digit }
 import ./syllable { Style, Syllable, Tone, needs_apostrophe }
 
 // The neutral tone is 5.
@@ -19,15 +19,30 @@ pub fn Part.text(self) -> Str {
   }
 }
 
+pub fn Part.as_syllable(self) -> ShownSyllable? {
+  if self is :syllable(shown) { shown } else { none }
+}
+
+// A part, before runs of other text are joined, with what a pairing needs to know of it.
+pub data Token {
+  part: Part,
+
+  // The whole word or number that starts here, as it was typed. It's empty if none does.
+  typed: List<Char> = [],
+}
+
 // `given` is what a text was read as, and `shown` is the same with any spoken tones.
-pub fn list_parts(given: [Piece], shown: [Piece], style: Style) -> List<Part> {
+pub fn list_tokens(given: [Piece], shown: [Piece], style: Style) -> List<Token> {
   require shown.size == given.size
 
-  var all = List<Part>()
-  for at, piece in given {
-    for next in piece_parts(piece, shown[at], style) { add_part(edit all, next) }
-  }
+  var all = List<Token>()
+  for at, piece in given { all.append(piece_tokens(piece, shown[at], style)) }
+  all
+}
 
+pub fn list_parts(take tokens: List<Token>) -> List<Part> {
+  var all = List<Part>()
+  for token in take tokens { add_part(edit all, token.part) }
   all
 }
 
@@ -40,24 +55,34 @@ fn add_part(edit all: List<Part>, take next: Part) {
   }
 }
 
-fn piece_parts(given: Piece, shown: Piece, style: Style) -> List<Part> {
+fn piece_tokens(given: Piece, shown: Piece, style: Style) -> List<Token> {
+  typed = given.typed
   match given.kind {
-    :other => [:other(Text.from_chars(given.typed))]
-    :unreadable => [:unreadable(Text.from_chars(given.typed))]
+    :other => {
+      is_number = typed.first() is some(first) and is_letter_or_digit(first)
+      [Token { part: :other(Text.from_chars(typed)), typed: if is_number { typed } else { [] } }]
+    }
+    :unreadable => [Token { part: :unreadable(Text.from_chars(typed)), typed }]
     :pinyin(syllables) => {
       :pinyin(changed) = shown.kind else never
-      word_parts(syllables, changed, style)
+      word_tokens(typed, syllables, changed, style)
     }
   }
 }
 
-fn word_parts(given: [Syllable], shown: [Syllable], style: Style) -> List<Part> {
+fn word_tokens(typed: [Char], given: [Syllable], shown: [Syllable], style: Style) -> List<Token> {
   require shown.size == given.size
 
-  var all = List<Part>()
+  var all = List<Token>()
   for at, each in shown {
-    if at > 0 and needs_apostrophe(each.letters[0]) { all.push(:other("'")) }
-    all.push(:syllable(show(given[at], each, style)))
+    all.push(Token {
+      part: :syllable(show(given[at], each, style)),
+      typed: if at == 0 { typed } else { [] },
+    })
+
+    if shown.get(at + 1) is some(next) and needs_apostrophe(next.letters[0]) {
+      all.push(Token { part: :other("'") })
+    }
   }
 
   all

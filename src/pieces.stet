@@ -60,7 +60,7 @@ fn classify(typed: [Char]) -> Kind {
 }
 
 // Returns the size of the word, or of the gap between words, that the text starts with.
-fn piece_size(text: [Char]) -> Int {
+pub fn piece_size(text: [Char]) -> Int {
   require not text.is_empty()
   claim 1 <= result <= text.size
   claim result == piece_end(text, 1)

@@ -33,9 +33,7 @@ test "a neutral tone is 5 even where no number is shown" {
   expect outline("māma", :numbers(:blank)) == "ma1(1)ma(5)"
 }
 
-fn syllables_in(parts: [Part]) -> List<Syllable> {
-  parts.filter_map(part => if part is :syllable(syllable) { some(syllable) } else { none })
-}
+fn syllables_in(parts: [Part]) -> List<Syllable> { parts.filter_map(part => part.as_syllable()) }
 
 // The number after each syllable, when they're all written with one.
 fn numbers_shown(text: Str, tones: Tones) -> List<Int> {

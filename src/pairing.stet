@@ -1,0 +1,94 @@
+// Pairs a card's characters with the syllables of its pinyin, going through both from the left.
+
+import unicode
+import ./parts { ShownSyllable, Token }
+import ./pieces { is_letter_or_digit, piece_size }
+
+pub data Segment { characters: Text, syllable: ShownSyllable? }
+
+// What comes next on each side, at the first place where they can't be paired. It's none for a side
+// that has run out.
+pub data Mismatch { characters: Text?, pinyin: Text? }
+
+// Some characters, and the tokens that they use up.
+data Link { characters: [Char], tokens: [Token] }
+
+pub fn list_segments(characters: [Char], take tokens: List<Token>) -> List<Segment> fails Mismatch {
+  tokens.retain(token => not is_passed_over(token))
+
+  var segments = List<Segment>()
+  for link in list_links(characters, tokens) { add_segment(edit segments, link.segment()) }
+  segments
+}
+
+// A number is other text too, but it could stand for any count of syllables.
+fn is_passed_over(token: Token) -> Bool { token.part is :other(_) and token.typed.is_empty() }
+
+// Each run of characters with no syllable is one segment.
+fn add_segment(edit all: List<Segment>, take next: Segment) {
+  if next.syllable is none and edit all.last() is some(last) and last.syllable is none {
+    last.characters.add(next.characters)
+  } else {
+    all.push(next)
+  }
+}
+
+fn Link.segment(self) -> Segment {
+  Segment { characters: Text.from_chars(@characters), syllable: @syllable() }
+}
+
+fn Link.syllable(self) -> ShownSyllable? { (try @tokens.first()).part.as_syllable() }
+
+fn list_links(characters: [Char], tokens: [Token]) -> List<Link> fails Mismatch {
+  var links = List<Link>(), at = 0, used = 0
+  while at < characters.size {
+    link = first_link(characters[at..], tokens[used..])
+      else fail mismatch(characters[at..], tokens[used..])
+    at += link.characters.size
+    used += link.tokens.size
+    links.push(link)
+  }
+
+  if used < tokens.size { fail mismatch([], tokens[used..]) }
+  links
+}
+
+fn mismatch(characters: [Char], tokens: [Token]) -> Mismatch {
+  Mismatch {
+    characters: if characters.is_empty() { none } else { Text.from_chars(first_item(characters)) },
+    pinyin: tokens.first().map(token => "{token.part.text()}"),
+  }
+}
+
+// Returns none if the tokens don't start with what the first of the characters needs.
+fn first_link(characters: [Char], tokens: [Token]) -> Link? {
+  require not characters.is_empty()
+
+  item = first_item(characters)
+  if is_han(item[0]) {
+    if (try tokens.first()).part is not :syllable(_) { return none }
+    return Link { characters: item, tokens: tokens[..1] }
+  }
+
+  if is_letter_or_digit(item[0]) { none } else { Link { characters: item, tokens: [] } }
+}
+
+// Returns a Han character with its variation selectors, a Latin word, a number, or else one
+// character.
+fn first_item(characters: [Char]) -> [Char] {
+  require not characters.is_empty()
+
+  if is_han(characters[0]) {
+    selectors =
+      characters[1..].find_where(char => not is_variation_selector(char)) else return characters
+    return characters[..1 + selectors]
+  }
+
+  characters[..if is_letter_or_digit(characters[0]) { piece_size(characters) } else { 1 }]
+}
+
+fn is_han(char: Char) -> Bool { unicode.script(char) is :han }
+
+fn is_variation_selector(char: Char) -> Bool {
+  char is '\u{fe00}'..='\u{fe0f}' | '\u{e0100}'..='\u{e01ef}' | '\u{180b}'..='\u{180d}' | '\u{180f}'
+}
