@@ -66,12 +66,28 @@ fn first_link(characters: [Char], tokens: [Token]) -> Link? {
 
   item = first_item(characters)
   if is_han(item[0]) {
-    if (try tokens.first()).part is not :syllable(_) { return none }
-    return Link { characters: item, tokens: tokens[..1] }
+    return Link { characters: try taken_by(try tokens.first(), characters), tokens: tokens[..1] }
   }
 
   if is_letter_or_digit(item[0]) { none } else { Link { characters: item, tokens: [] } }
 }
+
+// Returns the Han character that comes first, along with any 儿 that the token's suffix takes.
+// Returns none if the token can't be that character's syllable.
+fn taken_by(token: Token, characters: [Char]) -> [Char]? {
+  require not characters.is_empty()
+
+  if token.part is not :syllable(_) { return none }
+  own = first_item(characters)
+  rest = characters[own.size..]
+  match token.suffix {
+    :alone if not starts_with_er(own) => none
+    :attached if starts_with_er(rest) => characters[..own.size + first_item(rest).size]
+    else => own
+  }
+}
+
+fn starts_with_er(characters: [Char]) -> Bool { characters is ['儿' | '兒', ..] }
 
 // Returns a Han character with its variation selectors, a Latin word, a number, or else one
 // character.

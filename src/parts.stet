@@ -29,7 +29,11 @@ pub data Token {
 
   // The whole word or number that starts here, as it was typed. It's empty if none does.
   typed: List<Char> = [],
+  suffix: Suffix = :absent,
 }
+
+// The suffix -r is attached in "nǎr", and is a syllable that stands alone in "nǎ r".
+pub type Suffix = absent | attached | alone
 
 // `given` is what a text was read as, and `shown` is the same with any spoken tones.
 pub fn list_tokens(given: [Piece], shown: [Piece], style: Style) -> List<Token> {
@@ -78,6 +82,7 @@ fn word_tokens(typed: [Char], given: [Syllable], shown: [Syllable], style: Style
     all.push(Token {
       part: :syllable(show(given[at], each, style)),
       typed: if at == 0 { typed } else { [] },
+      suffix: suffix_of(each.letters),
     })
 
     if shown.get(at + 1) is some(next) and needs_apostrophe(next.letters[0]) {
@@ -93,6 +98,16 @@ fn show(given: Syllable, shown: Syllable, style: Style) -> ShownSyllable {
     text: Text.from_chars(shown.spelled(style)),
     tone: number_of(shown.tone),
     written_tone: number_of(given.tone),
+  }
+}
+
+// No syllable but er ends in an r of its own.
+fn suffix_of(letters: [Char]) -> Suffix {
+  match letters {
+    ['r' | 'R'] => :alone
+    ['e' | 'E', 'r' | 'R'] => :absent
+    [.., 'r' | 'R'] => :attached
+    else => :absent
   }
 }
 

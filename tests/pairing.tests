@@ -38,6 +38,34 @@ test "the pinyin alone decides which tones change, and readings aren't checked" 
   expect outline("猫", "gou3") == "猫=gǒu(3)"
 }
 
+test "a syllable with the suffix -r takes a 儿 or 兒 that comes straight after its character" {
+  expect outline("我女儿在哪儿？", "Wo3 nv3er2 zai4 na3r5", tones: :spoken)
+    == "我=Wó(2, written 3) 女=nǚ(3) 儿=ér(2) 在=zài(4) 哪儿=nǎr(3) [？]"
+  expect outline("哪兒", each("nar3", "na3r", "nǎr")) == "哪兒=nǎr(3)"
+  expect outline("哪儿儿", "NAR3 ER2") == "哪儿=NǍR(3) 儿=ÉR(2)"
+  expect outline("哪\u{fe00}儿\u{e0100}", "nar3") == "哪\u{fe00}儿\u{e0100}=nǎr(3)"
+}
+
+test "with no 儿 straight after, a syllable with the suffix -r has just its own character" {
+  expect outline("一点", "yi1dianr3") == "一=yī(1) 点=diǎnr(3)"
+  expect outline("点 儿子", "dianr3 er2zi") == "点=diǎnr(3) [ ] 儿=ér(2) 子=zi(5)"
+}
+
+test "the suffix -r takes a 儿 even if the next syllable needed it" {
+  expect mismatch("这儿子", "zher4 er2zi") == (none, "zi")
+}
+
+test "the syllable er is an ordinary one" {
+  expect outline("二儿子", "er4 er2zi") == "二=èr(4) 儿=ér(2) 子=zi(5)"
+  expect mismatch("二儿", each("er4", "Er4", "ER4")) == ("儿", none)
+}
+
+test "a lone r takes one character, which must be 儿 or 兒" {
+  expect outline("一會兒", "yi1 hui4 r5") == "一=yī(1) 會=huì(4) 兒=r(5)"
+  expect outline("儿儿", "R r") == "儿=R(5) 儿=r(5)"
+  expect mismatch("花子", "hua1 r5") == ("子", "r")
+}
+
 test "a side that has run out is named as nothing" {
   expect mismatch("西安", "xian1") == ("安", none)
   expect mismatch("你好。", "ni3hao3 ma") == (none, "ma")
