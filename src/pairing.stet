@@ -37,7 +37,10 @@ fn Link.segment(self) -> Segment {
   Segment { characters: Text.from_chars(@characters), syllable: @syllable() }
 }
 
-fn Link.syllable(self) -> ShownSyllable? { (try @tokens.first()).part.as_syllable() }
+// A Latin word has none, even if its tokens are syllables.
+fn Link.syllable(self) -> ShownSyllable? {
+  if is_han(try @characters.first()) { (try @tokens.first()).part.as_syllable() } else { none }
+}
 
 fn list_links(characters: [Char], tokens: [Token]) -> List<Link> fails Mismatch {
   var links = List<Link>(), at = 0, used = 0
@@ -69,7 +72,8 @@ fn first_link(characters: [Char], tokens: [Token]) -> Link? {
     return Link { characters: try taken_by(try tokens.first(), characters), tokens: tokens[..1] }
   }
 
-  if is_letter_or_digit(item[0]) { none } else { Link { characters: item, tokens: [] } }
+  if not is_letter_or_digit(item[0]) { return Link { characters: item, tokens: [] } }
+  Link { characters: item, tokens: tokens[..try repeat_size(item, tokens)] }
 }
 
 // Returns the Han character that comes first, along with any 儿 that the token's suffix takes.
@@ -88,6 +92,20 @@ fn taken_by(token: Token, characters: [Char]) -> [Char]? {
 }
 
 fn starts_with_er(characters: [Char]) -> Bool { characters is ['儿' | '兒', ..] }
+
+// Returns how many tokens repeat a Latin word or a number, as whole words or numbers of their own.
+fn repeat_size(word: [Char], tokens: [Token]) -> Int? {
+  if (try tokens.first()).typed.is_empty() { return none }  // This is the middle of a word.
+
+  var spelled = 0
+  for at, token in tokens {
+    if spelled == word.size and not token.typed.is_empty() { return at }
+    if word[spelled..].first_items(token.typed.size) != token.typed { return none }
+    spelled += token.typed.size
+  }
+
+  if spelled == word.size { tokens.size } else { none }
+}
 
 // Returns a Han character with its variation selectors, a Latin word, a number, or else one
 // character.

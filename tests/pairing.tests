@@ -66,6 +66,40 @@ test "a lone r takes one character, which must be 儿 or 兒" {
   expect mismatch("花子", "hua1 r5") == ("子", "r")
 }
 
+test "a Latin word or a number takes no syllable, and uses up the words that repeat it" {
+  typed = each("chang4 ka3la1 OK", "chang4 ka3 la1 O K", "chang4 ka3la1-O.K.")
+  expect outline("唱卡拉OK！", typed) == "唱=chàng(4) 卡=kǎ(3) 拉=lā(1) [OK！]"
+  expect outline("2027年", "2027 nian2") == "[2027] 年=nián(2)"
+  expect outline("MP3, 3.5元", "M P 3 3.5 yuan2") == "[MP3, 3.5] 元=yuán(2)"
+}
+
+test "words that divide into syllables are used up too, as they were typed" {
+  expect outline("AA制", "AA zhi4") == "[AA] 制=zhì(4)"
+  expect outline("A4纸", "A4 zhi3") == "[A4] 纸=zhǐ(3)"
+  expect outline("去Xi’an", "qu4 Xi’an", :numbers(:five)) == "去=qu4(4) [Xi’an]"
+  expect outline("买A3纸", "mai3 A3 zhi3", tones: :spoken) == "买=mái(2, written 3) [A3] 纸=zhǐ(3)"
+  expect mismatch("À纸", "A4 zhi3") == ("À", "À")
+}
+
+test "a Latin word or a number has to be repeated exactly, and in its place" {
+  expect mismatch("3个", "san1 ge4") == ("3", "sān")
+  expect mismatch("T恤", "t xu4") == ("T", "t")
+  expect mismatch("T恤", "xu4 T") == ("T", "xù")
+  expect mismatch("ＯＫ", "OK") == ("ＯＫ", "OK")
+  expect mismatch("café", "cafe\u{301}") == ("café", "cafe\u{301}")
+}
+
+test "only whole words repeat a Latin word" {
+  expect mismatch("维A", "wei2A") == ("A", "A")
+  expect mismatch("A型", "Axing2") == ("A", "A")
+  expect mismatch("T恤", "Txu4") == ("T", "Txu4")
+  expect mismatch("O.K.", "OK") == ("O", "OK")
+}
+
+test "a word that's only partly repeated is a mismatch where it starts" {
+  expect mismatch("OK", each("O", "O X", "O KK")) == ("OK", "O")
+}
+
 test "a side that has run out is named as nothing" {
   expect mismatch("西安", "xian1") == ("安", none)
   expect mismatch("你好。", "ni3hao3 ma") == (none, "ma")
@@ -108,7 +142,7 @@ test "Han characters and variation selectors are the ones that Unicode lists" {
       expect outline("好{char}", "hao3 ma") == "好=hǎo(3) {char}=ma(5)"
     } else if is_within(selectors, code) {
       expect outline("好{char}", "hao3") == "好{char}=hǎo(3)"
-    } else if mismatch("{char}", "") is none {
+    } else {
       expect outline("好{char}", "hao3 {char}") == "好=hǎo(3) [{char}]"
     }
   }
