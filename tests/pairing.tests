@@ -147,3 +147,10 @@ test "Han characters and variation selectors are the ones that Unicode lists" {
     }
   }
 }
+
+test "a long card is paired quickly" {
+  count = 50_000
+  expect pair("哪儿".repeat(count), "nar3".repeat(count)).size == count
+  expect pair("K".repeat(count), "K ".repeat(count)).size == 1
+  expect pair("1，".repeat(count), "1 ".repeat(count)).size == 1
+}
