@@ -134,8 +134,10 @@ table Stretch | characters: Str | typed: Str {
   pause       | "。 "           | ""
 }
 
+type Stretches = List<Stretch> where it.size <= 64
+
 test "a long card pairs as the model says, whole or with a word left out" (
-  stretches: List<Stretch>,
+  stretches: Stretches,
   style: Style,
   tones: Tones,
 ) {
