@@ -11,7 +11,7 @@ part proofs/pinyin
 
 import ./src/accents { parts_of }
 import ./src/pairing
-import ./src/parts { Token }
+import ./src/parts { Token, are_parts_of, has_whole_runs, parts_in }
 import ./src/pieces {
   Piece, cut, is_unreadable, is_word, read_pieces, unreadable_words, written_piece,
 }
@@ -78,6 +78,11 @@ pub fn to_numbers(text: Str, tones: Tones = :written, neutral: NeutralTone = :bl
 
 // Converts the text, and returns it in parts. None is empty, and each run of other text is one.
 pub fn to_parts(text: Str, style: Style = :marks, tones: Tones = :written) -> List<Part> {
+  spec given = read_pieces(text.char_list())
+  claim are_parts_of(result, given, with_tones(given, tones), style) and has_whole_runs(result)
+  claim never panics
+  claim terminates
+
   parts.list_parts(read_tokens(text, style, tones))
 }
 
@@ -101,6 +106,15 @@ pub proof fn round_trip(text: Str, neutral: NeutralTone) {
   converts_alike(text, :numbers(neutral), :marks)
 }
 
+// Joined together, the parts are the converted text, and the unreadable ones are the words
+// reported.
+pub proof fn parts_are_the_conversion(text: Str, tones: Tones, neutral: NeutralTone) {
+  claim make_up(to_parts(text, :marks, tones), to_marks(text, tones))
+  claim make_up(to_parts(text, :numbers(neutral), tones), to_numbers(text, tones, neutral))
+
+  unreadable_pieces(with_tones(read_pieces(text.char_list()), tones))
+}
+
 // Only words are ever respelled, and no word takes in a ‘ unless the next letter is a, e or o. So
 // any other ‘ is kept.
 pub proof fn keeps_opening_quotes(text: Str) {
@@ -113,10 +127,8 @@ fn convert(text: Str, tones: Tones, style: Style) -> Conversion {
   claim reads_back(result.text, read_pieces(text.char_list()), tones, style)
   claim keeps_letters_and_tones(result.text, text, tones)
   claim reports_unreadable_words(result, text)
-  claim if tones is :written {
-    result.text.char_list()
-      == read_pieces(text.char_list()).flat_map(piece => written_piece(piece, style))
-  }
+  claim result.text.char_list() == with_tones(read_pieces(text.char_list()), tones)
+    .flat_map(piece => written_piece(piece, style))
 
   chars = text.char_list()
   var all = read_pieces(chars)
@@ -142,12 +154,18 @@ fn convert(text: Str, tones: Tones, style: Style) -> Conversion {
 }
 
 fn read_tokens(text: Str, style: Style, tones: Tones) -> List<Token> {
+  spec all = read_pieces(text.char_list())
+  claim are_parts_of(parts_in(result), all, with_tones(all, tones), style)
+
   chars = text.char_list()
   given = read_pieces(chars)
   parts.list_tokens(given, with_tones(given, tones), style)
 }
 
 fn with_tones(take all: List<Piece>, tones: Tones) -> List<Piece> {
+  claim keeps_syllables(result, all, tones)
+  claim every at, piece in result { sandhi.only_raises_thirds(all[at], piece) }
+
   if tones is :spoken { sandhi.apply(edit all) }
   all
 }
@@ -191,6 +209,11 @@ spec fn keeps_letters_and_tones(converted: Str, text: Str, tones: Tones) -> Bool
 spec fn reports_unreadable_words(conversion: Conversion, text: Str) -> Bool {
   conversion.unreadable.map(word => word.char_list())
     == cut(text.char_list()).filter(piece => is_unreadable(piece))
+}
+
+spec fn make_up(all: [Part], conversion: Conversion) -> Bool {
+  parts.joined(all) == conversion.text.char_list()
+    and parts.unreadable_in(all) == conversion.unreadable.map(word => word.char_list())
 }
 
 // Each ‘ has an a, e or o straight after it, in either case and with any accents.

@@ -1,7 +1,8 @@
 // Lists a converted text's syllables, with their tones, and what lies between them.
 
-import ./pieces { Piece, is_letter_or_digit }
-import ./syllable { Style, Syllable, Tone, needs_apostrophe }
+import ./pieces { Piece, is_letter_or_digit, written_piece }
+import ./sandhi { only_raises_thirds }
+import ./syllable { Style, Syllable, Tone, digit_of, needs_apostrophe, written, written_word }
 
 // The neutral tone is 5.
 pub type ToneNumber = Int where 1 <= it <= 5
@@ -38,20 +39,37 @@ pub type Suffix = absent | attached | alone
 // `given` is what a text was read as, and `shown` is the same with any spoken tones.
 pub fn list_tokens(given: [Piece], shown: [Piece], style: Style) -> List<Token> {
   require shown.size == given.size
+  proved require every at, piece in given { only_raises_thirds(piece, shown[at]) }
+  proved require every piece in given { not piece.typed.is_empty() }
+  claim are_parts_of(parts_in(result), given, shown, style)
 
   var all = List<Token>()
-  for at, piece in given { all.append(piece_tokens(piece, shown[at], style)) }
+  for at, piece in given {
+    invariant are_parts_of(parts_in(all), given[..at], shown[..at], style)
+
+    all.append(piece_tokens(piece, shown[at], style))
+  }
+
   all
 }
 
 pub fn list_parts(take tokens: List<Token>) -> List<Part> {
+  claim joins_runs(result, parts_in(tokens))
+
   var all = List<Part>()
-  for token in take tokens { add_part(edit all, token.part) }
+  for at, token in take tokens {
+    invariant joins_runs(all, parts_in((old tokens)[..at]))
+
+    add_part(edit all, token.part)
+  }
+
   all
 }
 
 // Each run of other text is one part.
 fn add_part(edit all: List<Part>, take next: Part) {
+  claim if has_whole_runs(old all) { joins_runs(all, old all + [next]) }
+
   if next is :other(more) and edit all.last() is some(:other(run)) {
     run.add(more)
   } else {
@@ -60,6 +78,9 @@ fn add_part(edit all: List<Part>, take next: Part) {
 }
 
 fn piece_tokens(given: Piece, shown: Piece, style: Style) -> List<Token> {
+  proved require only_raises_thirds(given, shown), not given.typed.is_empty()
+  claim are_parts_of(parts_in(result), [given], [shown], style)
+
   typed = given.typed
   match given.kind {
     :other => {
@@ -76,9 +97,16 @@ fn piece_tokens(given: Piece, shown: Piece, style: Style) -> List<Token> {
 
 fn word_tokens(typed: [Char], given: [Syllable], shown: [Syllable], style: Style) -> List<Token> {
   require shown.size == given.size
+  claim joined(parts_in(result)) == written_word(shown, style)
+  claim unreadable_in(parts_in(result)).is_empty() and has_no_empty_part(parts_in(result))
+  claim shows(syllables_in(parts_in(result)), given, shown, style)
 
   var all = List<Token>()
   for at, each in shown {
+    invariant joined(parts_in(all)) + written_word(shown[at..], style) == written_word(shown, style)
+    invariant unreadable_in(parts_in(all)).is_empty() and has_no_empty_part(parts_in(all))
+    invariant shows(syllables_in(parts_in(all)), given[..at], shown[..at], style)
+
     all.push(Token {
       part: :syllable(show(given[at], each, style)),
       typed: if at == 0 { typed } else { [] },
@@ -117,4 +145,54 @@ table number_of(tone: Tone) -> ToneNumber {
   :third   => 3
   :fourth  => 4
   :neutral => 5
+}
+
+// The claims above are written in terms of these definitions.
+
+pub spec fn are_parts_of(parts: [Part], given: [Piece], shown: [Piece], style: Style) -> Bool {
+  joined(parts) == shown.flat_map(piece => written_piece(piece, style))
+    and unreadable_in(parts)
+      == shown.filter(piece => piece.kind is :unreadable).map(piece => piece.typed)
+    and shows(syllables_in(parts), syllables_of(given), syllables_of(shown), style)
+    and has_no_empty_part(parts)
+}
+
+// Each syllable is listed once, in order, with its spelling and the numbers of both its tones.
+spec fn shows(listed: [ShownSyllable], given: [Syllable], shown: [Syllable], style: Style) -> Bool {
+  listed.map(each => each.text.char_list()) == shown.map(each => written(each, style))
+    and listed.map(each => Int('0') + each.tone) == shown.map(each => Int(digit_of(each.tone)))
+    and listed.map(each => Int('0') + each.written_tone)
+      == given.map(each => Int(digit_of(each.tone)))
+}
+
+spec fn joins_runs(after: [Part], before: [Part]) -> Bool {
+  has_whole_runs(after)
+    and joined(after) == joined(before)
+    and unreadable_in(after) == unreadable_in(before)
+    and syllables_in(after) == syllables_in(before)
+    and if has_no_empty_part(before) { has_no_empty_part(after) }
+}
+
+pub spec fn has_whole_runs(parts: [Part]) -> Bool {
+  every at in 1..parts.size { not (parts[at - 1] is :other(_) and parts[at] is :other(_)) }
+}
+
+spec fn has_no_empty_part(parts: [Part]) -> Bool {
+  every part in parts { not part.text().is_empty() }
+}
+
+pub spec fn parts_in(tokens: [Token]) -> [Part] { tokens.map(token => token.part) }
+
+pub spec fn joined(parts: [Part]) -> [Char] { parts.flat_map(part => part.text().char_list()) }
+
+pub spec fn unreadable_in(parts: [Part]) -> [[Char]] {
+  parts.filter(part => part is :unreadable(_)).map(part => part.text().char_list())
+}
+
+pub spec fn syllables_in(parts: [Part]) -> [ShownSyllable] {
+  parts.flat_map(part => if part is :syllable(shown) { [shown] } else { [] })
+}
+
+spec fn syllables_of(all: [Piece]) -> [Syllable] {
+  all.flat_map(piece => if piece.kind is :pinyin(syllables) { syllables } else { [] })
 }
