@@ -11,7 +11,7 @@ part proofs/pinyin
 
 import ./src/accents { parts_of }
 import ./src/pairing
-import ./src/parts { Token, are_parts_of, has_whole_runs, parts_in }
+import ./src/parts { Token, are_parts_of, has_whole_runs, parts_in, syllables_in }
 import ./src/pieces {
   Piece, cut, is_unreadable, is_word, read_pieces, unreadable_words, written_piece,
 }
@@ -94,6 +94,19 @@ pub fn pair(
   style: Style = :marks,
   tones: Tones = :written,
 ) -> List<Segment> fails Mismatch {
+  // No character is lost, and every Han character has a syllable.
+  claim if succeeds { pairing.are_segments_of(result, characters.char_list()) }
+
+  // Each of the conversion's syllables is used once, in order, by a Han character or a Latin word.
+  spec tokens = pairing.needed(read_tokens(pinyin, style, tones))
+  claim if succeeds {
+    syllables_in(parts_in(tokens)) == syllables_in(to_parts(pinyin, style, tones))
+      and pairing.uses_every_token(result, characters.char_list(), tokens)
+  }
+
+  claim never panics
+  claim terminates
+
   pairing.list_segments(characters.char_list(), read_tokens(pinyin, style, tones))
 }
 

@@ -1,8 +1,11 @@
 // Pairs a card's characters with the syllables of its pinyin, going through both from the left.
 
+part proofs/pairing
+
 import unicode
-import ./parts { ShownSyllable, Token }
-import ./pieces { is_letter_or_digit, piece_size }
+import ./parts { ShownSyllable, Token, parts_in, syllables_in, unreadable_in }
+import ./pieces { is_letter_or_digit, piece_end, piece_size, starts_word }
+import ./round_trip/texts
 
 pub data Segment { characters: Text, syllable: ShownSyllable? }
 
@@ -14,10 +17,20 @@ pub data Mismatch { characters: Text?, pinyin: Text? }
 data Link { characters: [Char], tokens: [Token] }
 
 pub fn list_segments(characters: [Char], take tokens: List<Token>) -> List<Segment> fails Mismatch {
+  claim if succeeds { are_segments_of(result, characters) }
+  claim if succeeds { uses_every_token(result, characters, needed(tokens)) }
+
   tokens.retain(token => not is_passed_over(token))
 
+  links = list_links(characters, tokens)
   var segments = List<Segment>()
-  for link in list_links(characters, tokens) { add_segment(edit segments, link.segment()) }
+  for at, link in links {
+    invariant are_segments_of(segments, links[..at].flat_map(each => each.characters))
+    invariant has_syllables_of(segments, links[..at])
+
+    add_segment(edit segments, link.segment())
+  }
+
   segments
 }
 
@@ -26,6 +39,13 @@ fn is_passed_over(token: Token) -> Bool { token.part is :other(_) and token.type
 
 // Each run of characters with no syllable is one segment.
 fn add_segment(edit all: List<Segment>, take next: Segment) {
+  claim joined(all) == joined(old all) + next.characters.char_list()
+  claim with_syllables(all) == with_syllables(old all + [next])
+  claim if has_whole_runs(old all) { has_whole_runs(all) }
+  claim if (old all).all(each => is_sound(each)) and is_sound(next) {
+    all.all(each => is_sound(each))
+  }
+
   if next.syllable is none and edit all.last() is some(last) and last.syllable is none {
     last.characters.add(next.characters)
   } else {
@@ -34,6 +54,10 @@ fn add_segment(edit all: List<Segment>, take next: Segment) {
 }
 
 fn Link.segment(self) -> Segment {
+  claim if is_right(self) and not has_no_han(@characters) {
+    result.syllable == syllables_in(parts_in(@tokens)).first()
+  }
+
   Segment { characters: Text.from_chars(@characters), syllable: @syllable() }
 }
 
@@ -43,8 +67,13 @@ fn Link.syllable(self) -> ShownSyllable? {
 }
 
 fn list_links(characters: [Char], tokens: [Token]) -> List<Link> fails Mismatch {
+  claim if succeeds { are_links_of(result, characters, tokens) }
+
   var links = List<Link>(), at = 0, used = 0
   while at < characters.size {
+    invariant 0 <= at <= characters.size and 0 <= used <= tokens.size
+    invariant are_links_of(links, characters[..at], tokens[..used])
+
     link = first_link(characters[at..], tokens[used..])
       else fail mismatch(characters[at..], tokens[used..])
     at += link.characters.size
@@ -66,6 +95,9 @@ fn mismatch(characters: [Char], tokens: [Token]) -> Mismatch {
 // Returns none if the tokens don't start with what the first of the characters needs.
 fn first_link(characters: [Char], tokens: [Token]) -> Link? {
   require not characters.is_empty()
+  claim if result is some(link) {
+    is_right(link) and link.characters.is_prefix_of(characters) and link.tokens.is_prefix_of(tokens)
+  }
 
   item = first_item(characters)
   if is_han(item[0]) {
@@ -95,10 +127,17 @@ fn starts_with_er(characters: [Char]) -> Bool { characters is ['儿' | '兒', ..
 
 // Returns how many tokens repeat a Latin word or a number, as whole words or numbers of their own.
 fn repeat_size(word: [Char], tokens: [Token]) -> Int? {
+  claim if result is some(size) {
+    0 <= size <= tokens.size and tokens[..size].flat_map(token => token.typed) == word
+  }
+
   if (try tokens.first()).typed.is_empty() { return none }  // This is the middle of a word.
 
   var spelled = 0
   for at, token in tokens {
+    invariant 0 <= spelled <= word.size
+      and tokens[..at].flat_map(each => each.typed) == word[..spelled]
+
     if spelled == word.size and not token.typed.is_empty() { return at }
     if word[spelled..].first_items(token.typed.size) != token.typed { return none }
     spelled += token.typed.size
@@ -111,6 +150,8 @@ fn repeat_size(word: [Char], tokens: [Token]) -> Int? {
 // character.
 fn first_item(characters: [Char]) -> [Char] {
   require not characters.is_empty()
+  claim not result.is_empty() and result.is_prefix_of(characters)
+  claim is_han(characters[0]) or has_no_han(result)
 
   if is_han(characters[0]) {
     selectors =
@@ -118,6 +159,7 @@ fn first_item(characters: [Char]) -> [Char] {
     return characters[..1 + selectors]
   }
 
+  proof if is_letter_or_digit(characters[0]) { word_has_no_han(characters) }
   characters[..if is_letter_or_digit(characters[0]) { piece_size(characters) } else { 1 }]
 }
 
@@ -125,4 +167,79 @@ fn is_han(char: Char) -> Bool { unicode.script(char) is :han }
 
 fn is_variation_selector(char: Char) -> Bool {
   char is '\u{fe00}'..='\u{fe0f}' | '\u{e0100}'..='\u{e01ef}' | '\u{180b}'..='\u{180d}' | '\u{180f}'
+}
+
+// The claims above are written in terms of these definitions.
+
+pub spec fn are_segments_of(segments: [Segment], characters: [Char]) -> Bool {
+  joined(segments) == characters
+    and has_whole_runs(segments)
+    and segments.all(each => is_sound(each))
+}
+
+spec fn joined(segments: [Segment]) -> [Char] {
+  segments.flat_map(segment => segment.characters.char_list())
+}
+
+spec fn has_whole_runs(segments: [Segment]) -> Bool {
+  every at in 1..segments.size {
+    segments[at - 1].syllable is not none or segments[at].syllable is not none
+  }
+}
+
+// A segment isn't empty, and has a syllable exactly when it has a Han character.
+spec fn is_sound(segment: Segment) -> Bool {
+  not segment.characters.is_empty()
+    and (segment.syllable is none) == has_no_han(segment.characters.char_list())
+}
+
+spec fn has_no_han(characters: [Char]) -> Bool {
+  every char in characters { unicode.script(char) is not :han }
+}
+
+// Each token, in order, is the syllable of a segment, or helps to repeat a Latin word or a number.
+pub spec fn uses_every_token(segments: [Segment], characters: [Char], tokens: [Token]) -> Bool {
+  any links: List<Link> {
+    are_links_of(links, characters, tokens) and has_syllables_of(segments, links)
+  }
+}
+
+// Passing over spaces and punctuation loses no syllable and no unreadable word.
+pub spec fn needed(tokens: [Token]) -> [Token] {
+  claim syllables_in(parts_in(result)) == syllables_in(parts_in(tokens))
+  claim unreadable_in(parts_in(result)) == unreadable_in(parts_in(tokens))
+
+  proof passing_over_loses_nothing(tokens)
+
+  tokens.filter(token => not is_passed_over(token))
+}
+
+spec fn are_links_of(links: [Link], characters: [Char], tokens: [Token]) -> Bool {
+  links.flat_map(link => link.characters) == characters
+    and links.flat_map(link => link.tokens) == tokens
+    and every link in links { is_right(link) }
+}
+
+spec fn is_right(link: Link) -> Bool {
+  first = link.characters.first() else return false
+  if unicode.script(first) is :han { return link.tokens is [token] and token.part is :syllable(_) }
+  has_no_han(link.characters)
+    and if starts_word(link.characters) {
+      link.tokens.flat_map(token => token.typed) == link.characters
+    } else {
+      link.tokens.is_empty()
+    }
+}
+
+// The segments that have a syllable are the links that have a Han character.
+spec fn has_syllables_of(segments: [Segment], links: [Link]) -> Bool {
+  han = links.filter(link => not has_no_han(link.characters))
+  with_syllables(segments).map(segment => segment.characters.char_list())
+      == han.map(link => link.characters)
+    and with_syllables(segments).map(segment => segment.syllable)
+      == han.map(link => syllables_in(parts_in(link.tokens)).first())
+}
+
+spec fn with_syllables(segments: [Segment]) -> [Segment] {
+  segments.filter(segment => segment.syllable is not none)
 }
