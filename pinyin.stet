@@ -124,8 +124,6 @@ pub proof fn round_trip(text: Str, neutral: NeutralTone) {
 pub proof fn parts_are_the_conversion(text: Str, tones: Tones, neutral: NeutralTone) {
   claim make_up(to_parts(text, :marks, tones), to_marks(text, tones))
   claim make_up(to_parts(text, :numbers(neutral), tones), to_numbers(text, tones, neutral))
-
-  unreadable_pieces(with_tones(read_pieces(text.char_list()), tones))
 }
 
 // Only words are ever respelled, and no word takes in a ‘ unless the next letter is a, e or o. So

@@ -5,7 +5,6 @@ part proofs/pairing
 import unicode
 import ./parts { ShownSyllable, Token, parts_in, syllables_in, unreadable_in }
 import ./pieces { is_letter_or_digit, piece_end, piece_size, starts_word }
-import ./round_trip/texts
 
 pub data Segment { characters: Text, syllable: ShownSyllable? }
 
@@ -71,7 +70,6 @@ fn list_links(characters: [Char], tokens: [Token]) -> List<Link> fails Mismatch 
 
   var links = List<Link>(), at = 0, used = 0
   while at < characters.size {
-    invariant 0 <= at <= characters.size and 0 <= used <= tokens.size
     invariant are_links_of(links, characters[..at], tokens[..used])
 
     link = first_link(characters[at..], tokens[used..])
