@@ -1,5 +1,5 @@
 # pinyin
-A Stet package that converts romanized Mandarin between tone numbers and tone marks. It finds the syllables in each word, and adds the apostrophes that keep them clear.
+A Stet package that converts romanized Mandarin between tone numbers and tone marks. It finds the syllables in each word, and adds the apostrophes that keep them clear. It can also give each syllable its tone, and pair it with its Chinese character.
 
 Add it to your project with `stet add PATH/TO/THIS/FOLDER local/pinyin`, and then:
 
@@ -35,6 +35,58 @@ Both functions read either style, or a mix, and neither can fail. They return th
 | A neutral tone | `ma`, `ma5` or `ma0` |
 | The suffix -r | `nar3`, `na3r` or `na3r5` |
 
+## Parts
+`to_parts` returns a conversion as a list, so that you can color each syllable by its tone.
+
+```stet
+expect pinyin.to_parts("Xi1an1, 20 DVD") == [
+  :syllable(pinyin.Syllable { text: "Xī", tone: 1, written_tone: 1 }),
+  :other("'"),
+  :syllable(pinyin.Syllable { text: "ān", tone: 1, written_tone: 1 }),
+  :other(", 20 "),
+  :unreadable("DVD"),
+]
+```
+
+Tones are 1 to 4, or 5 for neutral. `tone` is the one that's shown, and differs from `written_tone` only where spoken tones change it. Any part has a `text()`, and `as_syllable()` returns its syllable or none.
+
+`to_parts` and `pair` both take `tones`, and a `style`, which is `:marks` unless you ask for `:numbers(:blank)` or `:numbers(:five)`.
+
+## Pairing a card
+`pair` cuts a card's characters into segments, each with one syllable or none.
+
+```stet
+fn print_card(characters: Str, typed: Str) {
+  segments = pinyin.pair(characters, typed) catch mismatch {
+    left = mismatch.characters else "nothing"
+    right = mismatch.pinyin else "nothing"
+    Console.print("couldn't pair {left} with {right}")
+    return
+  }
+
+  shown = segments.map(segment => match segment.syllable {
+    some(syllable) => "{segment.characters}={syllable.text}({syllable.tone})"
+    none => segment.characters
+  })
+
+  Console.print(shown.join(" "))
+}
+
+fn print_cards() {
+  print_card("T恤在哪儿？", "T xu4 zai4 na3r5")  // T 恤=xù(4) 在=zài(4) 哪儿=nǎr(3) ？
+  print_card("西安", "xian1")  // couldn't pair 安 with nothing
+}
+```
+
+It goes through both from the left.
+- A Han character takes the next syllable, and keeps any variation selectors after it.
+- A syllable with the suffix -r also takes a 儿 or 兒 that comes straight after its character. The syllable er is an ordinary one. A lone `r` takes one character, which must be 儿 or 兒.
+- A Latin word or a number among the characters takes no syllable. The pinyin must repeat it at that place, in whole words or numbers that spell it exactly as typed, such as `OK` or `O K` for `OK`.
+- Spaces, punctuation and all else needn't agree. But an unreadable word or a number in the pinyin is never passed over.
+- Each run of characters with no syllable is one segment.
+
+If these rules can't go on, or something is left over, `pair` fails with a `Mismatch`. That names what comes next in the `characters` and in the `pinyin`, or none for a side that has run out.
+
 ## Limits
 These could mean two things, so they're reported as unreadable.
 
@@ -53,6 +105,11 @@ These are read one way, and aren't reported.
 | `Xīan` and `nver2` are each read as one syllable | `Xī'an`, `nv'er2` or `nv3er2` |
 | With spoken tones, of three or more third tones in a row, all but the last change | A comma at the pause, as in `wo3, hen3 hao3` |
 
+Pairing has limits of its own.
+- Readings aren't checked, so `猫` pairs with `gou3`. The pinyin alone decides how words divide and which tones change.
+- Digits can't be paired with syllables, so `3个` and `san1 ge4` are a mismatch. Write `三个`, or `3 ge4`.
+- A suffix -r always takes the 儿 that follows, so `这儿子` and `zher4 er2zi` are a mismatch.
+
 Pass it the pinyin field of a card, and not the translation. English that happens to divide into syllables is taken for pinyin, so `tea` becomes `te'a`. NOTES.md has the finer rules.
 
 ## What's proved
@@ -67,6 +124,13 @@ These hold of `to_marks` and `to_numbers`, for every text. Their claims are in p
 - A syllable has an apostrophe before it exactly when it's inside a word and starts with a, e or o.
 - Of the ways to divide a word, the chosen one has the fewest apostrophes to add, and then the fewest syllables.
 
+These hold of `to_parts` and `pair`, for every text, style and option.
+- Neither panics or loops forever.
+- Joined together, the parts are exactly the converted text, and the unreadable ones are exactly the words reported. No part is empty, and each run of other text is one part.
+- The parts have each of the conversion's syllables, in order, with its text, the tone that's shown and its written tone.
+- When a card pairs, its segments, joined, are the characters as given. A segment has a syllable exactly when it has a Han character. None is empty, and each run with no syllable is one segment.
+- Its syllables are those of the parts, each once and in order, less those used up by a Latin word or a number. Which cards pair, and which words a Latin word uses up, is only tested.
+
 The proofs take as given the list of legal syllables, Stet's own libraries, and Unicode's tables of letters and accents. The rules for typing a syllable and for ending a word are written once as code and once as definitions, which are proved to agree. That they're the rules people follow is only tested. So "the same syllables" means those that your text is read as, which may not be the ones you meant: `xīan` is read as one syllable.
 
 ## What's only tested
@@ -75,4 +139,5 @@ The proofs take as given the list of legal syllables, Stet's own libraries, and 
 - Accents are taken off as Unicode's NFD does, and converted words are in its composed form (NFC).
 - Which letter takes the mark in an interjection with no vowel, such as ńg.
 - Of two divisions that are equally good, the one with longer early syllables wins, unless the other saves moving a mark. Words with no tones are compared with a model that tries every division. The proof of the rule for `e2r5` takes the winner of a tie from the code.
-- A very long word is converted quickly.
+- Which cards pair, and what a mismatch names. That includes the rules for 儿, for variation selectors, for repeating a Latin word, and for never passing over a number or an unreadable word. Cards are compared with a slow model of the rules.
+- A very long word is converted quickly, and a very long card is paired quickly.
