@@ -1,20 +1,23 @@
 # Notes
 
 ## Open questions
-- **What should a mismatch name when the pinyin repeats only the start of a Latin word?** It names the place where the word starts, so `OK` and `O X` are a mismatch of `OK` and `O`, and not of `OK` and `X`.
+- **Should words be joined when the result wouldn't read back as the same syllables?** They meet the conditions for joining, but rule 1 outranks those, so their spaces stay and nothing is reported. There are two kinds:
+  - The interjections m, n, ng, hm, hng and ê join neither neighbor. `a1 n5` would become the one syllable `ān`, and `m2 sha2` the unreadable `ḿshá`.
+  - A lone `r5` or `r0` that can't be a suffix joins neither neighbor. `e2 r5` would become the syllable `ér`, and `er2 r5`, `nar3 r5` and `r5 hua4` would be unreadable.
 
 ## Rules that must always hold
 1. Converting to marks and back keeps every syllable and its marked tone.
 2. Each tone mark is on the proper vowel.
 3. An apostrophe precedes any syllable inside a word that starts with a, e or o.
 4. A word that can be divided into legal syllables is converted, and loses no letter, unless a rule below makes it unreadable.
-5. An unreadable word is reported and left exactly as it was typed, in either style and with any option. Whatever lies between words is left unchanged too.
+5. An unreadable word is reported and left exactly as it was typed, in either style and with any option. Whatever lies between words is left unchanged too, apart from the spaces in rule 12.
 6. A tone changes only when I ask for spoken tones, and then only a third tone before another third, which becomes a second.
 7. A `‘` is never dropped or changed, unless the next letter is a, e or o.
 8. Joined together, a conversion's parts are exactly the converted text, and the unreadable ones are exactly the words reported.
 9. A pairing loses nothing. Its segments, joined, are the characters as given, and every Han character is in one that has a syllable. Its syllables are the conversion's, each once and in order, less those used up by a Latin word.
 10. No part or segment is empty. Each run of other text is one part, and each run of characters with no syllable is one segment.
 11. A pairing never passes over an unreadable word or a number.
+12. Words are joined only when I ask for it. Then all that's ever removed is a single space (U+0020) between two readable words that each end in a tone number from 0 to 5, as typed, where the second starts with a small letter. The same words are reported as without joining.
 
 ## Other rules
 - A word is a run of Latin letters and digits, with any apostrophes inside it. A hyphen ends a word. A number on its own isn't a word, but `2027nian2` is one, and is unreadable.
@@ -34,7 +37,10 @@
 - The interjections m, n, ng, hm, hng and ê, and an r with no tone (`na3 r5`), are legal only as whole words, so `m2sha2` is unreadable.
 - Third tones affect each other across spaces or a lone ASCII hyphen, but not across other punctuation, another script, a tab, a line break, a number or an unreadable word. The tone changes of 一 and 不 aren't shown.
 - With spoken tones, all but the last of three or more third tones in a row become second tones.
+- A run of joined words is one word, so `Xi1 an1` becomes `Xī'ān`. Each is divided into syllables before it's joined, so `lu:3 xíngshe4` becomes `lǚxíngshè`, though it would be unreadable with no space.
+- A lone `r5` or `r0` that's joined becomes the suffix -r of the syllable before it, which keeps its tone. Spoken tones are those of the joined words, so `na3 r5 r5 you3` is spoken as `nar3 r5 you3` is.
 - Converted words are in Unicode's composed form (NFC), whichever form they were typed in.
 - In a pairing, punctuation may come between the words that repeat a Latin word or a number, so `O.K.` repeats `OK`. One word of the pinyin can't repeat two, so `OK` doesn't repeat `O.K.`.
 - A repeat is compared character for character, so `OK` doesn't repeat the full-width `ＯＫ`, and an accent has to be encoded the same way on both sides.
+- A Latin word that's only partly repeated is a mismatch where that word starts, so `OK` and `O X` are a mismatch of `OK` and `O`.
 - A mismatch names a Han character together with its variation selectors, which are the characters that have Unicode's Variation_Selector property.
