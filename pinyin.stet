@@ -10,6 +10,7 @@ must not panic
 part proofs/pinyin
 
 import ./src/accents { parts_of }
+import ./src/joining
 import ./src/pairing
 import ./src/parts { Token, are_parts_of, has_whole_runs, parts_in, syllables_in }
 import ./src/pieces {
@@ -23,6 +24,10 @@ import ./src/syllable
 // `:written` keeps each tone as it's given. `:spoken` shows a third tone before another third as
 // the second tone that's heard, so that "ni3hao3" becomes "níhǎo".
 pub type Tones = written | spoken
+
+// `:kept` leaves every space as it's given. `:joined` writes a dictionary's spaced syllables as one
+// word, so that "peng2 you5" becomes "péngyou". README.md has the rules.
+pub type Spacing = kept | joined
 
 // Whether tone numbers show a neutral tone as "ma" (`:blank`) or as "ma5" (`:five`).
 pub type NeutralTone = syllable.NeutralTone
@@ -55,35 +60,45 @@ pub data Conversion {
 }
 
 // Writes the text with tone marks, so that "Xi1an1" becomes "Xī'ān".
-pub fn to_marks(text: Str, tones: Tones = :written) -> Conversion {
-  claim reads_back(result.text, read_pieces(text.char_list()), tones, :marks)
+pub fn to_marks(text: Str, tones: Tones = :written, spacing: Spacing = :kept) -> Conversion {
+  claim reads_back(result.text, read_words(text.char_list(), spacing), tones, :marks)
   claim keeps_letters_and_tones(result.text, text, tones)
   claim reports_unreadable_words(result, text)
   claim never panics
   claim terminates
 
-  convert(text, tones, :marks)
+  convert(text, tones, :marks, spacing)
 }
 
 // Writes the text with tone numbers, so that "nǐhǎo" becomes "ni3hao3".
-pub fn to_numbers(text: Str, tones: Tones = :written, neutral: NeutralTone = :blank) -> Conversion {
-  claim reads_back(result.text, read_pieces(text.char_list()), tones, :numbers(neutral))
+pub fn to_numbers(
+  text: Str,
+  tones: Tones = :written,
+  neutral: NeutralTone = :blank,
+  spacing: Spacing = :kept,
+) -> Conversion {
+  claim reads_back(result.text, read_words(text.char_list(), spacing), tones, :numbers(neutral))
   claim keeps_letters_and_tones(result.text, text, tones)
   claim reports_unreadable_words(result, text)
   claim never panics
   claim terminates
 
-  convert(text, tones, :numbers(neutral))
+  convert(text, tones, :numbers(neutral), spacing)
 }
 
 // Converts the text, and returns it in parts. None is empty, and each run of other text is one.
-pub fn to_parts(text: Str, style: Style = :marks, tones: Tones = :written) -> List<Part> {
-  spec given = read_pieces(text.char_list())
+pub fn to_parts(
+  text: Str,
+  style: Style = :marks,
+  tones: Tones = :written,
+  spacing: Spacing = :kept,
+) -> List<Part> {
+  spec given = read_words(text.char_list(), spacing)
   claim are_parts_of(result, given, with_tones(given, tones), style) and has_whole_runs(result)
   claim never panics
   claim terminates
 
-  parts.list_parts(read_tokens(text, style, tones))
+  parts.list_parts(read_tokens(text, style, tones, spacing))
 }
 
 // Cuts a card's characters into segments, and gives each Han character the next syllable of the
@@ -98,7 +113,7 @@ pub fn pair(
   claim if succeeds { pairing.are_segments_of(result, characters.char_list()) }
 
   // Each of the conversion's syllables is used once, in order, by a Han character or a Latin word.
-  spec tokens = pairing.needed(read_tokens(pinyin, style, tones))
+  spec tokens = pairing.needed(read_tokens(pinyin, style, tones, :kept))
   claim if succeeds {
     syllables_in(parts_in(tokens)) == syllables_in(to_parts(pinyin, style, tones))
       and pairing.uses_every_token(result, characters.char_list(), tokens)
@@ -107,7 +122,7 @@ pub fn pair(
   claim never panics
   claim terminates
 
-  pairing.list_segments(characters.char_list(), read_tokens(pinyin, style, tones))
+  pairing.list_segments(characters.char_list(), read_tokens(pinyin, style, tones, :kept))
 }
 
 // Converting to marks and back, or to numbers and back, is the same as converting directly.
@@ -134,15 +149,16 @@ pub proof fn keeps_opening_quotes(text: Str) {
   opening_quotes_end_words(text.char_list())
 }
 
-fn convert(text: Str, tones: Tones, style: Style) -> Conversion {
-  claim reads_back(result.text, read_pieces(text.char_list()), tones, style)
+fn convert(text: Str, tones: Tones, style: Style, spacing: Spacing) -> Conversion {
+  claim reads_back(result.text, read_words(text.char_list(), spacing), tones, style)
   claim keeps_letters_and_tones(result.text, text, tones)
   claim reports_unreadable_words(result, text)
-  claim result.text.char_list() == with_tones(read_pieces(text.char_list()), tones)
-    .flat_map(piece => written_piece(piece, style))
+  claim result.text.char_list()
+    == with_tones(read_words(text.char_list(), spacing), tones)
+      .flat_map(piece => written_piece(piece, style))
 
   chars = text.char_list()
-  var all = read_pieces(chars)
+  var all = read_words(chars, spacing)
   spec given = all
   all = with_tones(all, tones)
 
@@ -164,13 +180,18 @@ fn convert(text: Str, tones: Tones, style: Style) -> Conversion {
   Conversion { text: written, unreadable: unreadable_words(all) }
 }
 
-fn read_tokens(text: Str, style: Style, tones: Tones) -> List<Token> {
-  spec all = read_pieces(text.char_list())
+fn read_tokens(text: Str, style: Style, tones: Tones, spacing: Spacing) -> List<Token> {
+  spec all = read_words(text.char_list(), spacing)
   claim are_parts_of(parts_in(result), all, with_tones(all, tones), style)
 
   chars = text.char_list()
-  given = read_pieces(chars)
+  given = read_words(chars, spacing)
   parts.list_tokens(given, with_tones(given, tones), style)
+}
+
+fn read_words(text: [Char], spacing: Spacing) -> List<Piece> {
+  all = read_pieces(text)
+  if spacing is :joined { joining.join_words(all, text) } else { all }
 }
 
 fn with_tones(take all: List<Piece>, tones: Tones) -> List<Piece> {

@@ -22,16 +22,16 @@ proof fn opening_quotes_end_words(text: [Char]) {
 }
 
 proof fn converts_alike(text: Str, first: Style, second: Style) {
-  claim convert(convert(text, :written, first).text, :written, second)
-    == convert(text, :written, second)
+  claim convert(convert(text, :written, first, :kept).text, :written, second, :kept)
+    == convert(text, :written, second, :kept)
 
-  between = convert(text, :written, first).text
+  between = convert(text, :written, first, :kept).text
   given = read_pieces(text.char_list())
   again = read_pieces(between.char_list())
   written_alike(again, given, second)
 
-  direct = convert(text, :written, second)
-  indirect = convert(between, :written, second)
+  direct = convert(text, :written, second, :kept)
+  indirect = convert(between, :written, second, :kept)
   same_text(indirect.text, direct.text)
   same_words(indirect.unreadable, direct.unreadable)
 }

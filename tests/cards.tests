@@ -1,13 +1,13 @@
-// What the tests of parts and of pairing share.
+// What the tests of parts, pairing and joining share.
 
-import pinyin { Conversion, Style, Syllable, Tones }
+import pinyin { Conversion, Spacing, Style, Syllable, Tones }
 
 pub const styles: List<Style> = [:marks, :numbers(:blank), :numbers(:five)]
 
-pub fn converted(text: Str, style: Style, tones: Tones) -> Conversion {
+pub fn converted(text: Str, style: Style, tones: Tones, spacing: Spacing = :kept) -> Conversion {
   match style {
-    :marks => pinyin.to_marks(text, tones)
-    :numbers(neutral) => pinyin.to_numbers(text, tones, neutral)
+    :marks => pinyin.to_marks(text, tones, spacing)
+    :numbers(neutral) => pinyin.to_numbers(text, tones, neutral, spacing)
   }
 }
 

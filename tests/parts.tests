@@ -1,9 +1,14 @@
-import pinyin { Part, Style, Syllable, Tones, to_numbers, to_parts }
+import pinyin { Part, Spacing, Style, Syllable, Tones, to_numbers, to_parts }
 import ./cards { converted, styles, with_tones }
 
 // Shows other text in brackets, and unreadable words in angle brackets.
-fn outline(text: Str, style: Style = :marks, tones: Tones = :written) -> Text {
-  to_parts(text, style, tones)
+fn outline(
+  text: Str,
+  style: Style = :marks,
+  tones: Tones = :written,
+  spacing: Spacing = :kept,
+) -> Text {
+  to_parts(text, style, tones, spacing)
     .map(part => match part {
       :syllable(syllable) => with_tones(syllable)
       :unreadable(word) => "<{word}>"
@@ -33,17 +38,21 @@ test "a neutral tone is 5 even where no number is shown" {
   expect outline("māma", :numbers(:blank)) == "ma1(1)ma(5)"
 }
 
+test "a joined word has an apostrophe where it needs one, and no other text" {
+  expect outline("Xi1 an1 shi4 DVD", spacing: :joined) == "Xī(1)[']ān(1)shì(4)[ ]<DVD>"
+}
+
 fn syllables_in(parts: [Part]) -> List<Syllable> { parts.filter_map(part => part.as_syllable()) }
 
 // The number after each syllable, when they're all written with one.
-fn numbers_shown(text: Str, tones: Tones) -> List<Int> {
-  syllables_in(to_parts(text, :numbers(:five), tones))
+fn numbers_shown(text: Str, tones: Tones, spacing: Spacing) -> List<Int> {
+  syllables_in(to_parts(text, :numbers(:five), tones, spacing))
     .filter_map(syllable => syllable.text.last_bytes(1).to_int())
 }
 
-fn expect_parts_agree(text: Str, style: Style, tones: Tones) {
-  parts = to_parts(text, style, tones)
-  conversion = converted(text, style, tones)
+fn expect_parts_agree(text: Str, style: Style, tones: Tones, spacing: Spacing) {
+  parts = to_parts(text, style, tones, spacing)
+  conversion = converted(text, style, tones, spacing)
   expect parts.map(part => "{part.text()}").join("") == conversion.text
   expect parts.filter(part => part is :unreadable(_)).map(part => "{part.text()}")
     == conversion.unreadable
@@ -54,22 +63,30 @@ fn expect_parts_agree(text: Str, style: Style, tones: Tones) {
   }
 
   syllables = syllables_in(parts)
-  expect syllables.map(syllable => Int(syllable.tone)) == numbers_shown(text, tones)
-  expect syllables.map(syllable => Int(syllable.written_tone)) == numbers_shown(text, :written)
+  expect syllables.map(syllable => Int(syllable.tone)) == numbers_shown(text, tones, spacing)
+  expect syllables.map(syllable => Int(syllable.written_tone))
+    == numbers_shown(text, :written, spacing)
 }
 
 const fragments: List<Text> =
   "ni3,hǎo,An1,e,r,r5,lu:4,mei2,x,2,₃,',‘, ,-,好,\u{301}".split(',').map(each => "{each}")
 
 test "the parts of every run of three fragments agree with its conversion" {
-  (style, tones) = (each(styles), each(Tones.all))
+  (style, tones, spacing) = (each(styles), each(Tones.all), each(Spacing.all))
   for first in fragments {
     for second in fragments {
-      for third in fragments { expect_parts_agree("{first}{second}{third}", style, tones) }
+      for third in fragments {
+        expect_parts_agree("{first}{second}{third}", style, tones, spacing)
+      }
     }
   }
 }
 
-test "the parts of any text agree with its conversion" (text: Text, style: Style, tones: Tones) {
-  expect_parts_agree(text, style, tones)
+test "the parts of any text agree with its conversion" (
+  text: Text,
+  style: Style,
+  tones: Tones,
+  spacing: Spacing,
+) {
+  expect_parts_agree(text, style, tones, spacing)
 }

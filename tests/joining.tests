@@ -1,0 +1,68 @@
+import pinyin { Conversion, to_marks, to_numbers }
+
+// This is for text in which every word should be readable.
+fn joined(text: Str) -> Text? {
+  conversion = to_marks(text, spacing: :joined)
+  if conversion.unreadable.is_empty() { conversion.text } else { none }
+}
+
+test joined {
+  ""                              => ""
+  "peng2 you5"                    => "péngyou"
+  "tu2 shu1 guan3"                => "túshūguǎn"
+  "lu:3 xing2 she4"               => "lǚxíngshè"
+  " tu2shu1 guan3li0 "            => " túshūguǎnli "
+  "bu4 pa4 man4 , jiu4 pa4 zhan4" => "bùpàmàn , jiùpàzhàn"
+
+  "Bei3 jing1 Da4 xue2"           => "Běijīng Dàxué"
+  "NI3 HAO3"                      => "NǏ HǍO"
+  "xi1 Ōuzhou1 xi1 ōuzhou1"       => "xī Ōuzhōuxī'ōuzhōu"
+
+  "A A zhi4"                      => "A A zhì"
+  "di4 3 ke4"                     => "dì 3 kè"
+  "nǐ hǎo"                        => "nǐ hǎo"
+  "peng2 you"                     => "péng you"
+  "péng you5"                     => "péng you"
+}
+
+test "words are joined only when that's asked for" {
+  expect to_marks("peng2 you5").text == "péng you"
+  expect to_numbers("peng2 you5").text == "peng2 you"
+}
+
+test "an unreadable word is reported, and joins neither neighbor" {
+  expect to_marks("ka3 la1 O K", spacing: :joined)
+    == Conversion { text: "kǎlā O K", unreadable: ["K"] }
+  expect to_marks("ni3 hoa7 ma5", spacing: :joined)
+    == Conversion { text: "nǐ hoa7 ma", unreadable: ["hoa7"] }
+  expect to_marks("ni3 mp3 ma5", spacing: :joined)
+    == Conversion { text: "nǐ mp3 ma", unreadable: ["mp3"] }
+}
+
+test "words stay apart across anything but one ordinary space" {
+  gap = each("  ", "\t", "\u{a0}", "-", "\n", "\u{3000}", " \u{301}", "' ")
+  expect joined("ni3{gap}hao3") == "nǐ{gap}hǎo"
+}
+
+test "joined words can be written with numbers, and with spoken tones" {
+  expect to_numbers("peng2 you5", spacing: :joined).text == "peng2you"
+  expect to_numbers("peng2 you5", neutral: :five, spacing: :joined).text == "peng2you5"
+  expect to_marks("ni3 hao3 Li3 si4", :spoken, :joined).text == "níháo Lǐsì"
+}
+
+test "a joined syllable that starts with a, e or o gets an apostrophe" {
+  expect joined("Xi1 an1, nu:3 er2, hai3 ou1") == "Xī'ān, nǚ'ér, hǎi'ōu"
+  expect to_numbers("Xi1 an1", spacing: :joined).text == "Xi1'an1"
+}
+
+test "words that would be unreadable if they were typed as one are still joined" {
+  expect joined("lu:3xíngshe4") is none
+  expect joined("lu:3 xíngshe4") == "lǚxíngshè"
+}
+
+test "an interjection joins neither neighbor, since it wouldn't read back" {
+  interjection = each("m2", "n5", "ng4", "hm5", "hng1", "ê1")
+  marked = to_marks("hao3 a1 {interjection} shen2 me5", spacing: :joined).text
+  expect to_numbers(marked, neutral: :five)
+    == Conversion { text: "hao3'a1 {interjection} shen2me5", unreadable: [] }
+}
