@@ -35,7 +35,13 @@ fn with_piece(take all: List<Piece>, take next: Piece, text: [Char]) -> List<Pie
 }
 
 fn as_one_word(take first: List<Syllable>, take second: List<Syllable>) -> List<Syllable> {
-  first.append(second)
+  if second is [only] and only.letters == ['r'] {
+    stem = first.pop() else never
+    first.push(Syllable { letters: stem.letters + ['r'], tone: stem.tone })
+  } else {
+    first.append(second)
+  }
+
   first
 }
 
@@ -54,6 +60,16 @@ fn ends_in_tone_number(word: Piece) -> Bool { word.typed is [.., '0'..='5'] }
 // Whether two syllables would still read back if they were in one word. An interjection wouldn't,
 // since "a1 n5" would become "ān".
 fn can_share_word(last: Syllable, next: Syllable) -> Bool {
-  inventory.allows(last.letters, last.tone, is_whole_word: false)
-    and inventory.allows(next.letters, next.tone, is_whole_word: false)
+  can_be_inside_word(last)
+    and (can_be_inside_word(next) or (next.letters == ['r'] and takes_suffix(last)))
+}
+
+fn can_be_inside_word(syllable: Syllable) -> Bool {
+  inventory.allows(syllable.letters, syllable.tone, is_whole_word: false)
+}
+
+// With the suffix -r, the syllable e would be taken for the syllable er.
+fn takes_suffix(stem: Syllable) -> Bool {
+  stem.letters is not ['e' | 'E']
+    and inventory.allows(stem.letters + ['r'], stem.tone, is_whole_word: false)
 }

@@ -66,3 +66,31 @@ test "an interjection joins neither neighbor, since it wouldn't read back" {
   expect to_numbers(marked, neutral: :five)
     == Conversion { text: "hao3'a1 {interjection} shen2me5", unreadable: [] }
 }
+
+test "a lone r5 or r0 becomes the suffix of the syllable before it" {
+  expect joined("yi1 hui4 r5") == "yīhuìr"
+  expect joined("ge1 men5 r5") == "gēmenr"
+  expect joined("xiao3 hai2 r0 men0") == "xiǎoháirmen"
+  expect joined("na3 r5 a5") == "nǎr'a"
+  expect to_numbers("yi1 hui4 r5", spacing: :joined).text == "yi1huir4"
+  expect to_numbers("ge1 men5 r5", neutral: :five, spacing: :joined).text == "ge1menr5"
+}
+
+test "a lone r stays apart if it's a capital, or has no number" {
+  expect joined("NA3 R5 you3, na3 r you3") == "NǍ R yǒu, nǎ r yǒu"
+}
+
+test "a word with its own suffix is joined only if it ends in a number" {
+  expect joined("nar3 you3, na3r5 you3, na3r you3") == "nǎryǒu, nǎryǒu, nǎr yǒu"
+}
+
+test "a lone r that can't be a suffix joins neither neighbor, since it wouldn't read back" {
+  expect joined("e2 r5, E2 r0, fei1 e2 r5 men5") == "é r, É r, fēi'é r men"
+  expect joined("er2 r5, nar3 r5, na3 r5 r5, m2 r5") == "ér r, nǎr r, nǎr r, ḿ r"
+  expect joined("r5 hua4, r5 an1, r5 r5") == "r huà, r ān, r r"
+}
+
+test "spoken tones are those of the joined words" {
+  expect to_marks("na3 r5 you3, e3 r5 you3", :spoken, :joined).text == "náryǒu, é r yǒu"
+  expect to_marks("na3 r5 r5 you3", :spoken, :joined) == to_marks("nar3 r5 you3", :spoken)
+}

@@ -42,6 +42,11 @@ test "a joined word has an apostrophe where it needs one, and no other text" {
   expect outline("Xi1 an1 shi4 DVD", spacing: :joined) == "Xī(1)[']ān(1)shì(4)[ ]<DVD>"
 }
 
+test "a joined suffix -r is part of the syllable before it, and has no tone of its own" {
+  expect outline("you3 dian3 r5 Zhong1 wen2", tones: :spoken, spacing: :joined)
+    == "yóu(2, written 3)diǎnr(3)[ ]Zhōng(1)wén(2)"
+}
+
 fn syllables_in(parts: [Part]) -> List<Syllable> { parts.filter_map(part => part.as_syllable()) }
 
 // The number after each syllable, when they're all written with one.
