@@ -94,3 +94,8 @@ test "spoken tones are those of the joined words" {
   expect to_marks("na3 r5 you3, e3 r5 you3", :spoken, :joined).text == "náryǒu, é r yǒu"
   expect to_marks("na3 r5 r5 you3", :spoken, :joined) == to_marks("nar3 r5 you3", :spoken)
 }
+
+// Copying the word at each space would take minutes.
+test "a long run of words is joined quickly" {
+  expect joined("na3 r5 ".repeat(50_000)) == "nǎr".repeat(50_000) + " "
+}
