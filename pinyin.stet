@@ -18,6 +18,7 @@ import ./src/pieces {
 }
 import ./src/round_trip/contents { listed }
 import ./src/round_trip/texts
+import ./src/round_trip/words { is_legal_piece }
 import ./src/sandhi
 import ./src/syllable
 
@@ -190,7 +191,16 @@ fn read_tokens(text: Str, style: Style, tones: Tones, spacing: Spacing) -> List<
 }
 
 fn read_words(text: [Char], spacing: Spacing) -> List<Piece> {
+  claim if spacing is :kept { result == read_pieces(text) }
+  claim if spacing is :joined {
+    joining.items_in(result) == joining.joined_items(read_pieces(text))
+  }
+
   all = read_pieces(text)
+  prove every piece in all { is_legal_piece(piece) } by {
+    texts.piece_can_be_replaced(piece, piece, :marks)
+  }
+
   if spacing is :joined { joining.join_words(all, text) } else { all }
 }
 

@@ -39,8 +39,12 @@ pub const syllables: Set<Text> = Set.of(chart.words().map(word => "{word}"))
 // The size of the longest syllables, such as "chuangr".
 pub const max_letters = 7
 
-// The round trip's proof relies on these facts, and the build stops at a syllable that lacks one.
-type Spelling = List<Char> where it.size <= max_letters and is_standard(it) and has_clear_edges(it)
+// The proofs rely on these facts, and the build stops at a syllable that lacks one.
+type Spelling = List<Char>
+  where it.size <= max_letters
+    and is_standard(it)
+    and has_clear_edges(it)
+    and it is not [.., 'r', 'r']
 
 // Any syllable in the chart but "er" may take the suffix -r (erhua), as in "nǎr".
 const spellings: Set<Spelling> = Set.of(
@@ -115,4 +119,10 @@ pub proof fn shape_of_legal(letters: [Char], tone: Tone, is_whole_word: Bool) {
   claim is_standard(letters.map(lower))
   claim has_clear_edges(letters.map(lower))
     or (is_whole_word and (letters.size == 1 or not letters.map(lower).any(is_vowel)))
+}
+
+pub proof fn suffix_is_not_doubled(letters: [Char], tone: Tone) {
+  claim if letters is [.., 'r', 'r'] { not is_legal(letters, tone, false) }
+
+  unfold is_legal(letters, tone, false)
 }

@@ -110,6 +110,8 @@ pub spec fn is_reading(pieces: [Piece], text: [Char]) -> Bool {
     and every piece in pieces { is_kind_of(piece.kind, piece.typed) }
 }
 
+pub spec fn typed_text(pieces: [Piece]) -> [Char] { pieces.flat_map(piece => piece.typed) }
+
 // The words of a text and the gaps between them, in order.
 pub spec fn cut(text: [Char]) -> [[Char]] {
   decreases text.size

@@ -2,11 +2,15 @@
 
 import ../division { divide, has_suffixed_e, missing_at, spells }
 import ../inventory { is_legal, is_standard, lower }
-import ../pieces { Kind, is_kind_of, is_letter_or_digit, is_word }
+import ../pieces { Kind, Piece, is_kind_of, is_letter_or_digit, is_word }
 import ../syllable { Style, Syllable, mark_position, starts_with_a_e_or_o, written, written_word }
 import ../typing { TypedLetter, letters_of }
 import ./boundaries { clear_division_is_chosen, is_clear_division }
 import ./letters as spelling { are_writable, is_one_word, shown, shown_join, shown_letter }
+
+pub spec fn is_legal_piece(piece: Piece) -> Bool {
+  if piece.kind is :pinyin(syllables) { is_legal_word(syllables) }
+}
 
 pub spec fn is_legal_word(syllables: [Syllable]) -> Bool {
   not syllables.is_empty() and are_legal(syllables, syllables.size == 1)
