@@ -17,8 +17,8 @@ import ./src/pieces {
   Piece, cut, is_unreadable, is_word, read_pieces, unreadable_words, written_piece,
 }
 import ./src/round_trip/contents { listed }
+import ./src/round_trip/joins
 import ./src/round_trip/texts
-import ./src/round_trip/words { is_legal_piece }
 import ./src/sandhi
 import ./src/syllable
 
@@ -127,19 +127,36 @@ pub fn pair(
 }
 
 // Converting to marks and back, or to numbers and back, is the same as converting directly.
+// Joined words read back too.
 pub proof fn round_trip(text: Str, neutral: NeutralTone) {
-  claim to_numbers(to_marks(text).text, :written, neutral) == to_numbers(text, :written, neutral)
-  claim to_marks(to_numbers(text, :written, neutral).text) == to_marks(text)
+  claim every spacing: Spacing {
+    to_numbers(to_marks(text, :written, spacing).text, :written, neutral)
+      == to_numbers(text, :written, neutral, spacing)
+  }
 
-  converts_alike(text, :marks, :numbers(neutral))
-  converts_alike(text, :numbers(neutral), :marks)
+  claim every spacing: Spacing {
+    to_marks(to_numbers(text, :written, neutral, spacing).text) == to_marks(text, :written, spacing)
+  }
+
+  converts_alike(text, :marks, :numbers(neutral), :kept)
+  converts_alike(text, :marks, :numbers(neutral), :joined)
+  converts_alike(text, :numbers(neutral), :marks, :kept)
+  converts_alike(text, :numbers(neutral), :marks, :joined)
 }
 
 // Joined together, the parts are the converted text, and the unreadable ones are the words
 // reported.
 pub proof fn parts_are_the_conversion(text: Str, tones: Tones, neutral: NeutralTone) {
-  claim make_up(to_parts(text, :marks, tones), to_marks(text, tones))
-  claim make_up(to_parts(text, :numbers(neutral), tones), to_numbers(text, tones, neutral))
+  claim every spacing: Spacing {
+    make_up(to_parts(text, :marks, tones, spacing), to_marks(text, tones, spacing))
+  }
+
+  claim every spacing: Spacing {
+    make_up(
+      to_parts(text, :numbers(neutral), tones, spacing),
+      to_numbers(text, tones, neutral, spacing),
+    )
+  }
 }
 
 // Only words are ever respelled, and no word takes in a ‘ unless the next letter is a, e or o. So
@@ -163,7 +180,7 @@ fn convert(text: Str, tones: Tones, style: Style, spacing: Spacing) -> Conversio
   spec given = all
   all = with_tones(all, tones)
 
-  proof unreadable_pieces(all)
+  proof same_unreadable_words(given, all)
 
   written = Text.from_chars(all.flat_map(piece => piece.spelled(style)))
   prove written.char_list() == all.flat_map(piece => written_piece(piece, style))
@@ -172,7 +189,7 @@ fn convert(text: Str, tones: Tones, style: Style, spacing: Spacing) -> Conversio
       keeps_syllables(again, given, tones) and is_spelled_with(again, style)
     }
   } by {
-    texts.text_reads_back(chars, given, all, style, again)
+    texts.text_reads_back(given, all, style, again)
   }
 
   proof contents.lists_agree(:letters, given, all, style)
@@ -196,11 +213,12 @@ fn read_words(text: [Char], spacing: Spacing) -> List<Piece> {
     joining.items_in(result) == joining.joined_items(read_pieces(text))
   }
 
-  all = read_pieces(text)
-  prove every piece in all { is_legal_piece(piece) } by {
-    texts.piece_can_be_replaced(piece, piece, :marks)
-  }
+  claim pieces.typed_text(result) == text and joins.are_faithful(result, [])
+  claim pieces.unreadable_in(result) == cut(text).filter(piece => is_unreadable(piece))
 
+  all = read_pieces(text)
+  proof unreadable_pieces(all)
+  proof joins.reading_is_faithful(all, text)
   if spacing is :joined { joining.join_words(all, text) } else { all }
 }
 

@@ -8,6 +8,16 @@ proof fn unreadable_pieces(all: [Piece]) {
     == all.map(piece => piece.typed).filter(piece => is_unreadable(piece))
 }
 
+proof fn same_unreadable_words(given: [Piece], changed: [Piece]) {
+  require changed.size == given.size
+  require every at, piece in changed { sandhi.only_raises_thirds(given[at], piece) }
+  claim pieces.unreadable_in(changed) == pieces.unreadable_in(given)
+
+  if not given.is_empty() {
+    same_unreadable_words(given[..given.size - 1], changed[..given.size - 1])
+  }
+}
+
 proof fn opening_quotes_end_words(text: [Char]) {
   decreases text.size
   claim every piece in cut(text) { not is_word(piece) or has_no_opening_quote(piece) }
@@ -21,16 +31,16 @@ proof fn opening_quotes_end_words(text: [Char]) {
   }
 }
 
-proof fn converts_alike(text: Str, first: Style, second: Style) {
-  claim convert(convert(text, :written, first, :kept).text, :written, second, :kept)
-    == convert(text, :written, second, :kept)
+proof fn converts_alike(text: Str, first: Style, second: Style, spacing: Spacing) {
+  claim convert(convert(text, :written, first, spacing).text, :written, second, :kept)
+    == convert(text, :written, second, spacing)
 
-  between = convert(text, :written, first, :kept).text
-  given = read_pieces(text.char_list())
+  between = convert(text, :written, first, spacing).text
+  given = read_words(text.char_list(), spacing)
   again = read_pieces(between.char_list())
   written_alike(again, given, second)
 
-  direct = convert(text, :written, second, :kept)
+  direct = convert(text, :written, second, spacing)
   indirect = convert(between, :written, second, :kept)
   same_text(indirect.text, direct.text)
   same_words(indirect.unreadable, direct.unreadable)

@@ -6,25 +6,31 @@
 part proofs/joining
 
 import ./inventory { is_legal }
-import ./pieces { Piece, typed_text }
+import ./pieces { Piece, typed_text, unreadable_in }
+import ./round_trip/joins { are_faithful }
 import ./round_trip/words { is_legal_piece }
 import ./syllable { Syllable, Tone }
 
 // `all` is what the text was read as.
 pub fn join_words(take all: List<Piece>, text: [Char]) -> List<Piece> {
-  proved require typed_text(all) == text, every piece in all { is_legal_piece(piece) }
-  claim typed_text(result) == text
+  proved require typed_text(all) == text, are_faithful(all, [])
+  claim typed_text(result) == text and are_faithful(result, [])
+  claim unreadable_in(result) == unreadable_in(all)
   claim items_in(result) == joined_items(all)
 
   var joined = List<Piece>(), end = 0
   for at, next in take all {
     invariant 0 <= end <= text.size and typed_text(joined) == text[..end]
     invariant typed_text((old all)[at..]) == text[end..]
+    invariant are_faithful(joined, text[end..])
+    invariant unreadable_in(joined) == unreadable_in((old all)[..at])
     invariant is_joined_so_far(joined, (old all)[..at])
 
     end += next.typed.size
     spec before = joined
     joined = with_piece(joined, next, text[..end])
+    proof joins.piece_is_cut(old all, [], at)
+    proof joins.step_is_faithful(joined, before, (old all)[at], text[end..])
     proof step_follows_rules(joined, before, (old all)[..at + 1])
   }
 
@@ -57,6 +63,8 @@ fn as_one_word(take first: List<Syllable>, take second: List<Syllable>) -> List<
 
   if is_lone_r(second) {
     edit stem = first.last() else never
+
+    // allow(slow-guard): a syllable has at most seven letters.
     stem.letters.push('r')
   } else {
     first.append(second)

@@ -112,6 +112,10 @@ pub spec fn is_reading(pieces: [Piece], text: [Char]) -> Bool {
 
 pub spec fn typed_text(pieces: [Piece]) -> [Char] { pieces.flat_map(piece => piece.typed) }
 
+pub spec fn unreadable_in(pieces: [Piece]) -> [[Char]] {
+  pieces.filter(piece => piece.kind is :unreadable).map(piece => piece.typed)
+}
+
 // The words of a text and the gaps between them, in order.
 pub spec fn cut(text: [Char]) -> [[Char]] {
   decreases text.size

@@ -3,11 +3,12 @@
 
 import ../accents { decomposed, decomposed_join }
 import ../division { is_division, spells }
+import ../joining { is_joined_word }
 import ../pieces { Piece, is_kind_of, written_piece }
 import ../sandhi { only_raises_thirds }
 import ../syllable { Style, Syllable, Tone, digit_of }
 import ../typing { TypedLetter, letters_of, typed_by }
-import ./texts
+import ./texts { is_sound }
 import ./words
 
 pub type Content = tones | letters
@@ -31,11 +32,47 @@ spec fn in_key(content: Content, key: Char) -> [Char] {
   }
 }
 
-// `given` is what a text was read as, and `changed` is the same with any spoken tones.
+// Whether a word's syllables have just what was typed.
+pub spec fn is_listed(content: Content, piece: Piece) -> Bool {
+  if piece.kind is :pinyin(syllables) {
+    listed(content, piece.typed) == in_syllables(content, syllables)
+  }
+}
+
+pub proof fn read_piece_is_listed(content: Content, piece: Piece) {
+  require is_kind_of(piece.kind, piece.typed)
+  claim is_listed(content, piece)
+
+  if piece.kind is :pinyin(syllables) { word_is_listed(content, piece.typed, syllables) }
+}
+
+pub proof fn joined_word_is_listed(content: Content, word: Piece, first: Piece, second: Piece) {
+  require is_joined_word(word, first, second), words.is_legal_piece(second)
+  require is_listed(content, first), is_listed(content, second)
+  claim is_listed(content, word)
+
+  decomposed_join(first.typed, [' '])
+  decomposed_join(first.typed + [' '], second.typed)
+  prove listed(content, word.typed) == listed(content, first.typed) + listed(content, second.typed)
+  if word.kind is :pinyin(whole) and first.kind is :pinyin(head) and second.kind is :pinyin(tail) {
+    if tail is [suffix] and suffix.letters == ['r'] {
+      last = head.size - 1
+      prove suffix.tone is :neutral
+      prove in_syllable(content, whole[last])
+        == in_syllable(content, head[last]) + in_syllable(content, suffix)
+      prove in_syllables(content, head)
+        == in_syllables(content, head[..last]) + in_syllable(content, head[last])
+    }
+
+    prove in_syllables(content, whole) == in_syllables(content, head) + in_syllables(content, tail)
+  }
+}
+
+// `given` is what a text was read as, with any words joined, and `changed` has any spoken tones.
 pub proof fn lists_agree(content: Content, given: [Piece], changed: [Piece], style: Style) {
   require given.size == changed.size, content is :letters or given == changed
   require every at, piece in given {
-    is_kind_of(piece.kind, piece.typed) and only_raises_thirds(piece, changed[at])
+    is_sound(piece) and is_listed(content, piece) and only_raises_thirds(piece, changed[at])
   }
 
   claim listed(content, changed.flat_map(piece => written_piece(piece, style)))
@@ -53,7 +90,7 @@ pub proof fn lists_agree(content: Content, given: [Piece], changed: [Piece], sty
 }
 
 proof fn pieces_agree(content: Content, given: Piece, changed: Piece, style: Style) {
-  require is_kind_of(given.kind, given.typed), only_raises_thirds(given, changed)
+  require is_sound(given), is_listed(content, given), only_raises_thirds(given, changed)
   require content is :letters or given == changed
   claim listed(content, written_piece(changed, style)) == listed(content, given.typed)
 

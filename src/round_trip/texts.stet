@@ -4,37 +4,64 @@ import ../accents { decomposed }
 import ../division { is_division }
 import ../pieces {
   Piece, continues_piece, cut, is_kind_of, is_reading, is_word, piece_end, starts_like_a_e_or_o,
-  starts_word, written_piece,
+  starts_word, typed_text, written_piece,
 }
 import ../sandhi { only_raises_thirds }
 import ../syllable { Style, Syllable, written_word }
 import ../typing { TypedLetter, ends_like_u, letters_of }
-import ./colons { syllables_decide }
+import ./colons { ends_in_neutral_u, syllables_decide }
 import ./letters { is_one_word }
-import ./quotes { first_syllable_decides }
-import ./words { are_legal, is_legal_word }
+import ./quotes { first_syllable_decides, is_a_e_or_o }
+import ./words { are_legal, is_legal_piece, is_legal_word }
 
-// `given` is what a text was read as, `changed` is the same with any spoken tones, and `again` is
-// what that's read as once it's written.
-pub proof fn text_reads_back(
-  text: [Char],
-  given: [Piece],
-  changed: [Piece],
-  style: Style,
-  again: [Piece],
-) {
-  require is_reading(given, text), changed.size == given.size
+// What the round trip needs to know of a piece. It's true of one that was just read, and of a run
+// of words that were joined.
+pub spec fn is_sound(piece: Piece) -> Bool {
+  :pinyin(syllables) = piece.kind else return is_kind_of(piece.kind, piece.typed)
+  is_legal_word(syllables)
+    and is_word(piece.typed)
+    and starts_like_a_e_or_o(piece.typed) == is_a_e_or_o(syllables[0].letters[0])
+    and ends_like_u(decomposed(piece.typed)) == ends_in_neutral_u(syllables)
+}
+
+// Whether each piece ends where it should, if `rest` comes after them all.
+pub spec fn are_cut(all: [Piece], rest: [Char]) -> Bool {
+  decreases all.size
+
+  last = all.last() else return true
+  is_cut(last, rest) and are_cut(all[..all.size - 1], last.typed + rest)
+}
+
+// A joined word was typed with spaces in it, so only its edges count.
+pub spec fn is_cut(piece: Piece, rest: [Char]) -> Bool {
+  typed = piece.typed
+  if piece.kind is :pinyin(_) {
+    starts_word(typed) and stops_before(typed, rest)
+  } else {
+    not typed.is_empty() and piece_end(typed + rest, 1) == typed.size
+  }
+}
+
+pub spec fn stops_before(typed: [Char], rest: [Char]) -> Bool {
+  rest.is_empty() or not continues_piece(typed + rest, typed.size)
+}
+
+// `given` is what a text was read as, with any words joined. `changed` is the same with any spoken
+// tones, and `again` is what that's read as once it's written.
+pub proof fn text_reads_back(given: [Piece], changed: [Piece], style: Style, again: [Piece]) {
+  require are_cut(given, []), every piece in given { is_sound(piece) }
+  require changed.size == given.size
   require every at, piece in changed { only_raises_thirds(given[at], piece) }
   require is_reading(again, changed.flat_map(piece => written_piece(piece, style)))
   claim again.size == changed.size and every at, piece in again {
     piece.kind == changed[at].kind and piece.typed == written_piece(changed[at], style)
   }
 
-  prove every at, piece in changed { can_replace(written_piece(piece, style), cut(text)[at]) } by {
+  prove every at, piece in changed { can_replace(written_piece(piece, style), given[at]) } by {
     piece_can_be_replaced(given[at], piece, style)
   }
 
-  cuts_stay(text, changed, style)
+  cuts_stay(given, changed, style, [], [])
 
   prove every at, piece in again { piece.kind == changed[at].kind } by {
     piece_reads_back(given[at], changed[at], style, piece)
@@ -42,7 +69,7 @@ pub proof fn text_reads_back(
 }
 
 proof fn piece_reads_back(given: Piece, changed: Piece, style: Style, again: Piece) {
-  require is_kind_of(given.kind, given.typed), only_raises_thirds(given, changed)
+  require is_sound(given), only_raises_thirds(given, changed)
   require is_kind_of(again.kind, again.typed), again.typed == written_piece(changed, style)
   claim again.kind == changed.kind
 
@@ -51,29 +78,49 @@ proof fn piece_reads_back(given: Piece, changed: Piece, style: Style, again: Pie
 }
 
 // Whether a new spelling would start and end where the typed one did, whatever is around it.
-spec fn can_replace(spelled: [Char], typed: [Char]) -> Bool {
-  spelled == typed
-    or (is_one_word(spelled)
-      and is_word(typed)
-      and starts_like_a_e_or_o(spelled) == starts_like_a_e_or_o(typed)
-      and ends_like_u(decomposed(spelled)) == ends_like_u(decomposed(typed)))
+spec fn can_replace(spelled: [Char], piece: Piece) -> Bool {
+  if piece.kind is not :pinyin(_) { return spelled == piece.typed }
+  is_one_word(spelled)
+    and starts_like_a_e_or_o(spelled) == starts_like_a_e_or_o(piece.typed)
+    and ends_like_u(decomposed(spelled)) == ends_like_u(decomposed(piece.typed))
 }
 
 pub proof fn piece_can_be_replaced(given: Piece, changed: Piece, style: Style) {
-  require is_kind_of(given.kind, given.typed), only_raises_thirds(given, changed)
-  claim can_replace(written_piece(changed, style), given.typed)
-  claim if changed.kind is :pinyin(syllables) { is_legal_word(syllables) }
+  require is_sound(given), only_raises_thirds(given, changed)
+  claim can_replace(written_piece(changed, style), given)
+  claim is_legal_piece(changed)
 
-  if given.kind is :pinyin(before)
-      and changed.kind is :pinyin(after)
-      and letters_of(given.typed) is some(word) {
-    division_is_legal(before, word, 0)
-
+  if changed.kind is :pinyin(after) {
     words.word_is_written(after, style)
-    syllables_decide(given.typed, word, before)
     syllables_decide(written_word(after, style), words.typed_word(after, style), after)
-    first_syllable_decides(given.typed, word, before)
     first_syllable_decides(written_word(after, style), words.typed_word(after, style), after)
+  }
+}
+
+pub proof fn read_piece_is_sound(piece: Piece) {
+  require is_kind_of(piece.kind, piece.typed)
+  claim is_sound(piece)
+
+  if piece.kind is :pinyin(syllables) and letters_of(piece.typed) is some(word) {
+    division_is_legal(syllables, word, 0)
+    syllables_decide(piece.typed, word, syllables)
+    first_syllable_decides(piece.typed, word, syllables)
+  }
+}
+
+pub proof fn reading_is_cut(earlier: [Piece], all: [Piece], text: [Char]) {
+  require are_cut(earlier, text), all.map(piece => piece.typed) == cut(text)
+  require every piece in all { piece.kind is not :pinyin(_) or is_word(piece.typed) }
+  decreases text.size
+  claim are_cut(earlier + all, [])
+
+  if not text.is_empty() {
+    end = piece_end(text, 1)
+    where_a_piece_ends(text, 1, end)
+    prove all[0].typed == text[..end] and all[0].typed + text[end..] == text
+    prove is_cut(all[0], text[end..])
+    reading_is_cut(earlier + [all[0]], all[1..], text[end..])
+    prove earlier + [all[0]] + all[1..] == earlier + all
   }
 }
 
@@ -103,29 +150,28 @@ spec fn words_start_alike(a: [Char], b: [Char]) -> Bool {
     and if starts_word(b) { starts_like_a_e_or_o(a) == starts_like_a_e_or_o(b) }
 }
 
-proof fn cuts_stay(text: [Char], changed: [Piece], style: Style) {
-  require changed.size == cut(text).size
-  require every at, piece in changed { can_replace(written_piece(piece, style), cut(text)[at]) }
-  decreases text.size
+proof fn cuts_stay(given: [Piece], changed: [Piece], style: Style, rest: [Char], new_rest: [Char]) {
+  require changed.size == given.size, are_cut(given, rest), start_alike(new_rest, rest)
+  require every at, piece in changed { can_replace(written_piece(piece, style), given[at]) }
+  decreases given.size
+  claim cut(changed.flat_map(piece => written_piece(piece, style)) + new_rest)
+    == changed.map(piece => written_piece(piece, style)) + cut(new_rest)
 
-  spec written = changed.flat_map(piece => written_piece(piece, style))
-  claim cut(written) == changed.map(piece => written_piece(piece, style))
-  claim start_alike(written, text)
-
-  if not text.is_empty() {
-    end = piece_end(text, 1)
-    spelled = written_piece(changed[0], style)
-    new_rest = changed[1..].flat_map(piece => written_piece(piece, style))
-    prove written == spelled + new_rest and text == text[..end] + text[end..]
-
-    cuts_stay(text[end..], changed[1..], style)
-    first_cut_stays(text[..end], text[end..], spelled, new_rest)
+  if given.last() is some(last) {
+    at = given.size - 1
+    spelled = written_piece(changed[at], style)
+    first_cut_stays(last, rest, spelled, new_rest)
+    prove cut(spelled + new_rest) == [spelled] + cut(new_rest)
+    cuts_stay(given[..at], changed[..at], style, last.typed + rest, spelled + new_rest)
+    prove changed.flat_map(piece => written_piece(piece, style)) + new_rest
+      == changed[..at].flat_map(piece => written_piece(piece, style)) + (spelled + new_rest)
   }
 }
 
-proof fn first_cut_stays(typed: [Char], rest: [Char], spelled: [Char], new_rest: [Char]) {
-  require not typed.is_empty(), piece_end(typed + rest, 1) == typed.size
-  require can_replace(spelled, typed), start_alike(new_rest, rest)
+proof fn first_cut_stays(piece: Piece, rest: [Char], spelled: [Char], new_rest: [Char]) {
+  require is_cut(piece, rest), can_replace(spelled, piece), start_alike(new_rest, rest)
+
+  spec typed = piece.typed
   claim not spelled.is_empty() and piece_end(spelled + new_rest, 1) == spelled.size
   claim start_alike(spelled + new_rest, typed + rest)
 
