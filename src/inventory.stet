@@ -120,9 +120,3 @@ pub proof fn shape_of_legal(letters: [Char], tone: Tone, is_whole_word: Bool) {
   claim has_clear_edges(letters.map(lower))
     or (is_whole_word and (letters.size == 1 or not letters.map(lower).any(is_vowel)))
 }
-
-pub proof fn suffix_is_not_doubled(letters: [Char], tone: Tone) {
-  claim if letters is [.., 'r', 'r'] { not is_legal(letters, tone, false) }
-
-  unfold is_legal(letters, tone, false)
-}

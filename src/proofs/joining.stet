@@ -25,7 +25,6 @@ proof fn step_follows_rules(after: [Piece], before: [Piece], all: [Piece]) {
   claim is_joined_so_far(after, all)
 
   next = all[all.size - 1]
-  prove if all.size >= 2 { all[..all.size - 1][..all.size - 2] == all[..all.size - 2] }
   if before is [.., first, gap] and can_join(first, gap, next) {
     word = after[after.size - 1]
     word_follows_rules(word, first, gap, next)
@@ -36,9 +35,6 @@ proof fn step_follows_rules(after: [Piece], before: [Piece], all: [Piece]) {
       == items_in(before[..before.size - 2]) + piece_items(first)
     prove items_in(after) == items_in(before[..before.size - 2]) + piece_items(word)
     prove items_in(after) == joined_items(all)
-  } else {
-    prove not ends_in_joined_suffix(all) and not ends_in_joined_word(all)
-    prove items_in(after) == joined_items(all)
   }
 }
 
@@ -47,12 +43,4 @@ proof fn word_follows_rules(word: Piece, first: Piece, gap: Piece, second: Piece
   claim may_lead(word) and ends_in_stem(word) == ends_in_stem(second)
   claim piece_items(word)
     == piece_items(first) + if is_suffix(second) { [Item.letter('r')] } else { piece_items(second) }
-
-  if word.kind is :pinyin([.., last]) {
-    inventory.suffix_is_not_doubled(last.letters + ['r'], last.tone)
-  }
-
-  if second.kind is :pinyin([.., last]) {
-    inventory.suffix_is_not_doubled(last.letters + ['r'], last.tone)
-  }
 }

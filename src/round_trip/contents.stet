@@ -56,15 +56,13 @@ pub proof fn joined_word_is_listed(content: Content, word: Piece, first: Piece, 
   prove listed(content, word.typed) == listed(content, first.typed) + listed(content, second.typed)
   if word.kind is :pinyin(whole) and first.kind is :pinyin(head) and second.kind is :pinyin(tail) {
     if tail is [suffix] and suffix.letters == ['r'] {
+      prove suffix.tone is :neutral  // So no tone is lost when the r becomes a suffix.
       last = head.size - 1
-      prove suffix.tone is :neutral
       prove in_syllable(content, whole[last])
         == in_syllable(content, head[last]) + in_syllable(content, suffix)
       prove in_syllables(content, head)
         == in_syllables(content, head[..last]) + in_syllable(content, head[last])
     }
-
-    prove in_syllables(content, whole) == in_syllables(content, head) + in_syllables(content, tail)
   }
 }
 

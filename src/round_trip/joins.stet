@@ -30,7 +30,7 @@ pub proof fn reading_is_faithful(all: [Piece], text: [Char]) {
     piece_is_cut(all, [], at)
     texts.read_piece_is_sound(piece)
     contents.read_piece_is_listed(:letters, piece)
-    contents.read_piece_is_listed(:tones, piece)
+    contents.read_piece_is_listed(:tones, piece)  // The tones are kept for the same reason.
   }
 }
 
@@ -40,11 +40,7 @@ pub proof fn piece_is_cut(all: [Piece], rest: [Char], at: Int) {
   claim is_cut(all[at], typed_text(all[at + 1..]) + rest)
 
   last = all.size - 1
-  if at < last {
-    piece_is_cut(all[..last], all[last].typed + rest, at)
-    prove typed_text(all[at + 1..]) + rest
-      == typed_text(all[..last][at + 1..]) + (all[last].typed + rest)
-  }
+  if at < last { piece_is_cut(all[..last], all[last].typed + rest, at) }
 }
 
 pub proof fn step_is_faithful(after: [Piece], before: [Piece], next: Piece, rest: [Char]) {
@@ -85,9 +81,4 @@ proof fn joined_word_is_sound(word: Piece, first: Piece, gap: Piece, second: Pie
 
 proof fn space_hides_what_precedes(before: [Char], word: [Char]) {
   claim ends_like_u(decomposed(before + [' '] + word)) == ends_like_u(decomposed(word))
-
-  decomposed_join(before, [' '])
-  decomposed_join(before + [' '], word)
-  unfold ends_like_u(decomposed(before + [' '] + word))
-  unfold ends_like_u(decomposed(word))
 }

@@ -116,11 +116,8 @@ pub proof fn reading_is_cut(earlier: [Piece], all: [Piece], text: [Char]) {
 
   if not text.is_empty() {
     end = piece_end(text, 1)
-    where_a_piece_ends(text, 1, end)
     prove all[0].typed == text[..end] and all[0].typed + text[end..] == text
-    prove is_cut(all[0], text[end..])
     reading_is_cut(earlier + [all[0]], all[1..], text[end..])
-    prove earlier + [all[0]] + all[1..] == earlier + all
   }
 }
 
@@ -161,10 +158,7 @@ proof fn cuts_stay(given: [Piece], changed: [Piece], style: Style, rest: [Char],
     at = given.size - 1
     spelled = written_piece(changed[at], style)
     first_cut_stays(last, rest, spelled, new_rest)
-    prove cut(spelled + new_rest) == [spelled] + cut(new_rest)
     cuts_stay(given[..at], changed[..at], style, last.typed + rest, spelled + new_rest)
-    prove changed.flat_map(piece => written_piece(piece, style)) + new_rest
-      == changed[..at].flat_map(piece => written_piece(piece, style)) + (spelled + new_rest)
   }
 }
 
