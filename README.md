@@ -26,6 +26,7 @@ Both functions read either style, or a mix, and neither can fail. They return th
 |-|-|
 | `tones: :spoken` | Shows a third tone before another third as the second tone that's heard. |
 | `neutral: :five` | Has `to_numbers` write 5 after each syllable that has no tone. |
+| `spacing: :joined` | Writes a dictionary's spaced syllables as one word. |
 
 | To get | Type |
 |-|-|
@@ -34,6 +35,23 @@ Both functions read either style, or a mix, and neither can fail. They return th
 | A ü with no tone, before another syllable | `lüxing2`, `lvxing2`, `luuxing2` or `lu:5xing2`, but not `lu:xing2` |
 | A neutral tone | `ma`, `ma5` or `ma0` |
 | The suffix -r | `nar3`, `na3r` or `na3r5` |
+
+## Joining a dictionary's syllables
+Dictionaries such as CC-CEDICT put spaces between a headword's syllables. `spacing: :joined` takes them out.
+
+```stet
+expect pinyin.to_marks("yi1 hui4 r5").text == "yī huì r"
+expect pinyin.to_marks("yi1 hui4 r5", spacing: :joined).text == "yīhuìr"
+expect pinyin.to_marks("Bei3 jing1 Da4 xue2", spacing: :joined).text == "Běijīng Dàxué"
+expect pinyin.to_numbers("Xi1 an1", spacing: :joined).text == "Xi1'an1"
+```
+
+Two words are written as one when all of these are true, and so is a run of such words.
+- One ordinary space (U+0020), and nothing else, lies between them.
+- Each is readable, and ends in a tone number from 0 to 5, as typed.
+- The second starts with a small letter. A capital begins a new word, as in names.
+
+A lone `r5` or `r0` that's joined becomes the suffix -r of the syllable before it, which keeps its tone. Use the option for headwords, and see its limits below.
 
 ## Parts
 `to_parts` returns a conversion as a list, so that you can color each syllable by its tone.
@@ -50,7 +68,7 @@ expect pinyin.to_parts("Xi1an1, 20 DVD") == [
 
 Tones are 1 to 4, or 5 for neutral. `tone` is the one that's shown, and differs from `written_tone` only where spoken tones change it. Any part has a `text()`, and `as_syllable()` returns its syllable or none.
 
-`to_parts` and `pair` both take `tones`, and a `style`, which is `:marks` unless you ask for `:numbers(:blank)` or `:numbers(:five)`.
+`to_parts` and `pair` both take `tones`, and a `style`, which is `:marks` unless you ask for `:numbers(:blank)` or `:numbers(:five)`. `to_parts` takes `spacing` too.
 
 ## Pairing a card
 `pair` cuts a card's characters into segments, each with one syllable or none.
@@ -105,6 +123,11 @@ These are read one way, and aren't reported.
 | `Xīan` and `nver2` are each read as one syllable | `Xī'an`, `nv'er2` or `nv3er2` |
 | With spoken tones, of three or more third tones in a row, all but the last change | A comma at the pause, as in `wo3, hen3 hao3` |
 
+Joining has these limits.
+- The package can't tell where Chinese words end, so a sentence typed this way runs together: `wo3 shi4 xue2 sheng5` becomes `wǒshìxuésheng`.
+- The interjections m, n, ng, hm, hng and ê keep the spaces around them. Otherwise `a1 n5` would become the one syllable `ān`.
+- So does a lone `r5` or `r0` that can't be a suffix: one with no syllable to join, or after e, er, an interjection or another suffix. `e2 r5` is `é r`, since `ér` is a different syllable.
+
 Pairing has limits of its own.
 - Readings aren't checked, so `猫` pairs with `gou3`. The pinyin alone decides how words divide and which tones change.
 - Digits can't be paired with syllables, so `3个` and `san1 ge4` are a mismatch. Write `三个`, or `3 ge4`.
@@ -113,12 +136,13 @@ Pairing has limits of its own.
 Pass it the pinyin field of a card, and not the translation. English that happens to divide into syllables is taken for pinyin, so `tea` becomes `te'a`. NOTES.md has the finer rules.
 
 ## What's proved
-These hold of `to_marks` and `to_numbers`, for every text. Their claims are in pinyin.stet.
+These hold of `to_marks` and `to_numbers`, for every text, joined or not. Their claims are in pinyin.stet.
 - Neither function panics or loops forever. They can still run out of memory.
-- With written tones, converting to marks and back gives the same text and unreadable words as converting straight to numbers. So does converting the other way around.
+- With written tones, converting to marks and back gives the same text and unreadable words as converting straight to numbers. So does converting the other way around. Words that the first conversion joins come back as that one word.
 - The result is in the style that you asked for, and reads back as the same syllables with the same tones. With spoken tones, the only difference is that a third tone becomes a second before another third, in its word or across spaces, a lone `-` or a suffix that stands apart (`na3 r5 you3`).
 - Written tones never change: the tone numbers 1 to 4 and the tone marks in the result give the same tones, in the same order, as those in your text. Leaving accents aside, the letters from a to z are the same too, apart from u and v, which can stand for ü.
-- A word is reported exactly when it can't be divided into legal syllables, or is one of the three kinds that are refused above. It's left unchanged with any option, and so is the text between words. NOTES.md says where a word ends, and which ways of typing count.
+- A word is reported exactly when it can't be divided into legal syllables, or is one of the three kinds that are refused above. It's left unchanged with any option, and so is the text between words, apart from the spaces that joining removes. NOTES.md says where a word ends, and which ways of typing count.
+- Words are joined only when you ask, and then at exactly the spaces that the rules and limits above give. Each syllable keeps its letters and its written tone, except that a joined `r5` or `r0` becomes the last letter of the one before it.
 - A `‘` is never dropped or changed, unless the next letter is a, e or o.
 - Each mark is on an a if there is one, or else on an e or an o, or else on the last vowel.
 - A syllable has an apostrophe before it exactly when it's inside a word and starts with a, e or o.
@@ -140,4 +164,4 @@ The proofs take as given the list of legal syllables, Stet's own libraries, and 
 - Which letter takes the mark in an interjection with no vowel, such as ńg.
 - Of two divisions that are equally good, the one with longer early syllables wins, unless the other saves moving a mark. Words with no tones are compared with a model that tries every division. The proof of the rule for `e2r5` takes the winner of a tie from the code.
 - Which cards pair, and what a mismatch names. That includes the rules for 儿, for variation selectors, for repeating a Latin word, and for never passing over a number or an unreadable word. Cards are compared with a slow model of the rules.
-- A very long word is converted quickly, and a very long card is paired quickly.
+- A very long word or run of joined words is converted quickly, and a very long card is paired quickly.

@@ -30,6 +30,10 @@ test "words are joined only when that's asked for" {
   expect to_numbers("peng2 you5").text == "peng2 you"
 }
 
+test "a sentence runs together, as README.md warns" {
+  expect joined("wo3 shi4 xue2 sheng5") == "wǒshìxuésheng"
+}
+
 test "an unreadable word is reported, and joins neither neighbor" {
   expect to_marks("ka3 la1 O K", spacing: :joined)
     == Conversion { text: "kǎlā O K", unreadable: ["K"] }
