@@ -138,10 +138,12 @@ Pass it the pinyin field of a card, and not the translation. English that happen
 ## What's proved
 These hold of `to_marks` and `to_numbers`, for every text, joined or not. Their claims are in pinyin.stet.
 - Neither function panics or loops forever. They can still run out of memory.
-- With written tones, converting to marks and back gives the same text and unreadable words as converting straight to numbers. So does converting the other way around. Words that the first conversion joins come back as that one word.
-- The result is in the style that you asked for, and reads back as the same syllables with the same tones. With spoken tones, the only difference is that a third tone becomes a second before another third, in its word or across spaces, a lone `-` or a suffix that stands apart (`na3 r5 you3`).
-- Written tones never change: the tone numbers 1 to 4 and the tone marks in the result give the same tones, in the same order, as those in your text. Leaving accents aside, the letters from a to z are the same too, apart from u and v, which can stand for ü.
-- A word is reported exactly when it can't be divided into legal syllables, or is one of the three kinds that are refused above. It's left unchanged with any option, and so is the text between words, apart from the spaces that joining removes. NOTES.md says where a word ends, and which ways of typing count.
+- With written tones, converting to marks and back gives the same text and unreadable words as converting straight to numbers. So does converting the other way around. Words that the first conversion joins come back as that one word. The second conversion mustn't ask for joining, or `nǐ hǎo` would go to `ni3 hao3` and come back as `nǐhǎo`.
+- The result is in the style that you asked for, and reads back as the same syllables with the same tones, unless you ask for spoken ones.
+- Spoken tones make one change: a third tone becomes a second before another third. That happens inside a word, and across spaces, a lone `-` or a suffix that stands apart (`na3 r5 you3`).
+- With written tones, the result has the same tones 1 to 4 as your text, in the same order. With any option, no letter from a to z is lost, added or moved, apart from u and v, which can stand for ü.
+- A word is reported exactly when it can't be divided into legal syllables, or is typed in a way that's refused. Three such ways are listed above. NOTES.md says where a word ends, and has the others, such as a mark and a number on one syllable (`hǎo3`), or `u:` in a word that has a mark (`lu:3xíng`).
+- A reported word is left unchanged with any option. So is the text between words, apart from the spaces that joining removes.
 - Words are joined only when you ask, and then at exactly the spaces that the rules and limits above give. Each syllable keeps its letters and its written tone, except that a joined `r5` or `r0` becomes the last letter of the one before it.
 - A `‘` is never dropped or changed, unless the next letter is a, e or o.
 - Each mark is on an a if there is one, or else on an e or an o, or else on the last vowel.
@@ -153,7 +155,7 @@ These hold of `to_parts` and `pair`, for every text, style and option.
 - Joined together, the parts are exactly the converted text, and the unreadable ones are exactly the words reported. No part is empty, and each run of other text is one part.
 - The parts have each of the conversion's syllables, in order, with its text, the tone that's shown and its written tone.
 - When a card pairs, its segments, joined, are the characters as given. A segment has a syllable exactly when it has a Han character. None is empty, and each run with no syllable is one segment.
-- Its syllables are those of the parts, each once and in order, less those used up by a Latin word or a number. Which cards pair, and which words a Latin word uses up, is only tested.
+- The segments have the pinyin's syllables, each once and in order, less those used up by a Latin word or a number. That each Han character gets a syllable of its own is only tested, as are pairing's other rules.
 
 The proofs take as given the list of legal syllables, Stet's own libraries, and Unicode's tables of letters and accents. The rules for typing a syllable and for ending a word are written once as code and once as definitions, which are proved to agree. That they're the rules people follow is only tested. So "the same syllables" means those that your text is read as, which may not be the ones you meant: `xīan` is read as one syllable.
 
@@ -163,5 +165,5 @@ The proofs take as given the list of legal syllables, Stet's own libraries, and 
 - Accents are taken off as Unicode's NFD does, and converted words are in its composed form (NFC).
 - Which letter takes the mark in an interjection with no vowel, such as ńg.
 - Of two divisions that are equally good, the one with longer early syllables wins, unless the other saves moving a mark. Words with no tones are compared with a model that tries every division. The proof of the rule for `e2r5` takes the winner of a tie from the code.
-- Which cards pair, and what a mismatch names. That includes the rules for 儿, for variation selectors, for repeating a Latin word, and for never passing over a number or an unreadable word. Cards are compared with a slow model of the rules.
+- Which cards pair, which characters share a syllable, and what a mismatch names. That includes the rules for 儿, for variation selectors, for repeating a Latin word, and for never passing over a number or an unreadable word. Cards are compared with a slow model of the rules.
 - A very long word or run of joined words is converted quickly, and a very long card is paired quickly.
