@@ -1,9 +1,7 @@
 # Notes
 
 ## Open questions
-- **Should words be joined when the result wouldn't read back as the same syllables?** They meet the conditions for joining, but rule 1 outranks those, so their spaces stay and nothing is reported. There are two kinds:
-  - The interjections m, n, ng, hm, hng and ê join neither neighbor. `a1 n5` would become the one syllable `ān`, and `m2 sha2` the unreadable `ḿshá`.
-  - A lone `r5` or `r0` that can't be a suffix joins neither neighbor. `e2 r5` would become the syllable `ér`, and `er2 r5`, `nar3 r5` and `r5 hua4` would be unreadable.
+None.
 
 ## Rules that must always hold
 1. Converting to marks and back keeps every syllable and its marked tone.
@@ -32,15 +30,18 @@
 - ü is always written as `ü`, except after j, q, x and y, where it's `u`.
 - `u:` means ü only after l, n, j, q, x or y, and before a letter or a digit. If that word also has a tone mark (`chūqu:nǐ`), or a 5, a 0 or a finished ü before the colon (`lu5:ni3`, `nv5:ni3`, `nu:5:ni3`, `lv:ni3`), it's unreadable, since the colon could be punctuation.
 - A syllable with such a `u:` needs a tone number, 0 to 5, if another follows it in the word. So `chu1qu:ni3` and `lu:xing2` are unreadable, but `lu:e4duo2` and `ce4lu:e` are read.
+- A colon at the end of a word is punctuation, so `gui1nu:` becomes `guīnu:`, and isn't reported.
 - Every syllable but er and the interjections below may take the suffix -r, so `nver2` is `nüér`.
 - The suffix -r is part of its syllable, so `na3r5` comes back as `nar3`. A word is unreadable if its winning division has the syllable e, then a tone number from 0 to 5, and then the suffix, as `e2r5` and `tiane2r` do. Marks couldn't tell that from er.
-- The interjections m, n, ng, hm, hng and ê, and an r with no tone (`na3 r5`), are legal only as whole words, so `m2sha2` is unreadable.
+- The interjections m, n, ng, hm, hng and ê, and an r with no tone (`na3 r5`), are legal only as whole words, so `m2sha2` is unreadable. They're pinyin even where a unit or a letter was meant, so `100 m2` becomes `100 ḿ`.
 - Third tones affect each other across spaces or a lone ASCII hyphen, but not across other punctuation, another script, a tab, a line break, a number or an unreadable word. The tone changes of 一 and 不 aren't shown.
 - With spoken tones, all but the last of three or more third tones in a row become second tones.
 - A run of joined words is one word, so `Xi1 an1` becomes `Xī'ān`. Each is divided into syllables before it's joined, so `lu:3 xíngshe4` becomes `lǚxíngshè`, though it would be unreadable with no space.
 - A lone `r5` or `r0` that's joined becomes the suffix -r of the syllable before it, which keeps its tone. Spoken tones are those of the joined words, so `na3 r5 r5 you3` is spoken as `nar3 r5 you3` is.
+- An interjection, or a lone `r5` or `r0` that can't be a suffix, keeps its spaces when joining, and isn't reported. Joined, `a1 n5` and `e2 r5` would read back as the syllables `ān` and `ér`, and `m2 sha2` and `er2 r5` wouldn't read back at all.
 - Converted words are in Unicode's composed form (NFC), whichever form they were typed in.
-- In a pairing, punctuation may come between the words that repeat a Latin word or a number, so `O.K.` repeats `OK`. One word of the pinyin can't repeat two, so `OK` doesn't repeat `O.K.`.
+- In a pairing, punctuation may come between the words that repeat a Latin word or a number, so `O.K.` repeats `OK`, and `3.5` repeats `35`. One word of the pinyin can't repeat two, so `OK` doesn't repeat `O.K.`.
+- A readable word that repeats a Latin word still counts for spoken tones, so `买A3纸` and `mai3 A3 zhi3` pair as 买=mái.
 - A repeat is compared character for character, so `OK` doesn't repeat the full-width `ＯＫ`, and an accent has to be encoded the same way on both sides.
 - A Latin word that's only partly repeated is a mismatch where that word starts, so `OK` and `O X` are a mismatch of `OK` and `O`.
 - A mismatch names a Han character together with its variation selectors, which are the characters that have Unicode's Variation_Selector property.

@@ -1,4 +1,5 @@
 # Reviews
+The owner has since settled questions 1 to 9. README.md and NOTES.md have the rules.
 
 ## 2027-01-08, at 939ca9a
 I found no bug.
