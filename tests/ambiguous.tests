@@ -1,29 +1,12 @@
 // Typing that could mean two things. People trust whatever isn't reported, so each word here has to
 // come out right or be refused.
 
-import pinyin { Conversion, NeutralTone, Tones, to_marks, to_numbers }
+import pinyin { Conversion, to_marks, to_numbers }
 import unicode
 import ../src/inventory
+import ./cards { all_conversions, expect_refused, unreported }
 
 const spellings: List<Text> = inventory.syllables.keys()
-
-fn all_conversions(text: Str) -> List<Conversion> {
-  var all = List<Conversion>()
-  for tones in Tones.all {
-    all.push(to_marks(text, tones))
-    for neutral in NeutralTone.all { all.push(to_numbers(text, tones, neutral)) }
-  }
-
-  all
-}
-
-fn expect_refused(word: Str) {
-  for conversion in all_conversions(word) {
-    expect conversion == Conversion { text: word, unreadable: [word] }
-  }
-}
-
-fn unreported(text: Str) -> Conversion { Conversion { text, unreadable: [] } }
 
 test "u: needs a tone number before another syllable" {
   expect_refused(each("chu1qu:ni3", "Lu:ni3hao3", "lu:xing2", "lu:eduo2", "nu:3lu:xing2"))
