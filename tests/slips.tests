@@ -1,0 +1,24 @@
+// Typing slips that would add a syllable or lose a tone. People trust whatever isn't reported.
+
+import pinyin { Conversion, to_marks }
+import ./cards { expect_refused, unreported }
+
+test "a misspelled syllable isn't read as two or three" {
+  expect_refused(each("xioa3", "xioǎ", "xioa3mao1", "shuei3", "liou2", "duang1", "SHUEI3r"))
+}
+
+test "a toneless syllable needs an apostrophe before an a, e or o with a tone" {
+  expect_refused(each("tiane2", "hao3dea1"))
+}
+
+test "a misspelled syllable joins neither neighbor" {
+  expect to_marks("he1 shuei3 ba5", spacing: :joined)
+    == Conversion { text: "hē shuei3 ba", unreadable: ["shuei3"] }
+}
+
+test "an apostrophe is still added after a tone, or before a syllable with none" {
+  expect to_marks("tian1e2 tian'e2 hao3de5a1 hao3dea5 Tiananmen kěài nver2")
+    == unreported("tiān'é tian'é hǎode'ā hǎode'a Tian'anmen kě'ài nüér")
+  expect to_marks("na3ra1") == unreported("nǎr'ā")
+  expect to_marks("hao3 de5 a1", spacing: :joined) == unreported("hǎode'ā")
+}
