@@ -231,14 +231,31 @@ pub spec fn can_divide(word: [TypedLetter]) -> Bool {
   any syllables: List<Syllable> { is_division(syllables, word, 0) }
 }
 
-// Whether the word can be divided, with no e that has the suffix -r after its number. That can
-// depend on how a tie is broken, which only `divide` says. The size is that of the largest list
-// that code can be given.
+// Whether the word can be divided, with no e that has the suffix -r after its number, and no
+// boundary that could be a slip. That can depend on how a tie is broken, which only `divide` says.
+// The size is that of the largest list that code can be given.
 pub spec fn is_readable(word: [TypedLetter]) -> Bool {
   can_divide(word)
     and not (word.size <= 1 << 48
       and divide(word) is some(chosen)
-      and has_suffixed_e(chosen, word, 0))
+      and (has_suffixed_e(chosen, word, 0) or not has_sure_boundaries(chosen, word, 0)))
+}
+
+// Whether each apostrophe that's needed was typed, or can be supplied.
+pub spec fn has_sure_boundaries(syllables: [Syllable], word: [TypedLetter], start: Int) -> Bool {
+  [first, second, ..] = syllables else return true
+  boundary = start + first.letters.size
+  end = boundary + second.letters.size
+  0 <= start < boundary < end <= word.size
+    and (missing_at(word, boundary) == 0
+      or may_supply_apostrophe(word[start..boundary], word[boundary..end]))
+    and has_sure_boundaries(syllables[1..], word, boundary)
+}
+
+// After a syllable with no mark or number, the next may only be neutral.
+spec fn may_supply_apostrophe(before: [TypedLetter], after: [TypedLetter]) -> Bool {
+  if any each in before { not is_bare(each) } { return true }
+  every each in after { each.mark is none and each.number is none | some(:neutral) }
 }
 
 pub spec fn has_suffixed_e(syllables: [Syllable], word: [TypedLetter], start: Int) -> Bool {

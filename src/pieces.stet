@@ -171,7 +171,8 @@ pub spec fn is_word(piece: [Char]) -> Bool {
   any char in piece { is_latin_letter(char) }
 }
 
-// Whether a piece is a word that can't be divided into legal syllables, or has one like "e2r5".
+// Whether a piece is a word that can't be divided into legal syllables, or whose division is
+// refused.
 pub spec fn is_unreadable(piece: [Char]) -> Bool {
   is_word(piece) and not (letters_of(piece) is some(letters) and is_readable(letters))
 }

@@ -1,7 +1,10 @@
 // Typing slips that would add a syllable or lose a tone. People trust whatever isn't reported.
 
-import pinyin { Conversion, to_marks }
+import pinyin { Conversion, to_marks, to_parts }
+import ../src/inventory
 import ./cards { expect_refused, unreported }
+
+const spellings: List<Text> = inventory.syllables.keys()
 
 test "a misspelled syllable isn't read as two or three" {
   expect_refused(each("xioa3", "xioǎ", "xioa3mao1", "shuei3", "liou2", "duang1", "SHUEI3r"))
@@ -21,4 +24,29 @@ test "an apostrophe is still added after a tone, or before a syllable with none"
     == unreported("tiān'é tian'é hǎode'ā hǎode'a Tian'anmen kě'ài nüér")
   expect to_marks("na3ra1") == unreported("nǎr'ā")
   expect to_marks("hao3 de5 a1", spacing: :joined) == unreported("hǎode'ā")
+}
+
+// Every way to add, change or leave out one letter, or to swap it with the next.
+fn misspellings(spelling: Str) -> List<Text> {
+  letters = spelling.char_list()
+  var all = List<List<Char>>()
+  for at in 0..=letters.size {
+    (head, tail) = (letters[..at], letters[at..])
+    for key in 'a'..='z' {
+      all.push(head + [key] + tail)
+      if not tail.is_empty() { all.push(head + [key] + tail[1..]) }
+    }
+
+    if not tail.is_empty() { all.push(head + tail[1..]) }
+    if tail is [first, second, ..] { all.push(head + [second, first] + tail[2..]) }
+  }
+
+  all.map(chars => Text.from_chars(chars))
+}
+
+test "no slip of one key cuts a syllable's tone off behind an apostrophe" {
+  tone = each(1..=4)
+  for typed in spellings.flat_map(spelling => misspellings(spelling)) {
+    expect to_parts("{typed}{tone}") is not [.., :other(_), :syllable(_)]
+  }
 }
