@@ -21,6 +21,7 @@ None.
 - A word is a run of Latin letters and digits, with any apostrophes inside it. A hyphen ends a word. A number on its own isn't a word, but `2027nian2` is one, and is unreadable.
 - Full-width digits, the raised digits ⁰ to ⁹ and the lowered digits ₀ to ₉ are part of a word, and make it unreadable, as in `ni３`, `ni³hao³` and `ni₃hao₃`. With no letter, as in `10²`, they're a number. Circled digits are punctuation.
 - A tone number or an apostrophe ends a syllable. Otherwise the division with the fewest apostrophes wins, then the one with the fewest syllables, and then the one whose early syllables are longest, unless a shorter one saves moving a mark. So `fangan` is fan-gan, `xian` is one syllable, and `gǔao` is `gǔ'ao`.
+- A word is divided before it's refused for a missing apostrophe, and is never given a worse division to escape that.
 - A word with no tone at all is respelled too, so `Tiananmen` becomes `Tian'anmen`. So is anything else that divides into syllables: `tea` becomes `te'a`, and `A4` becomes `À`.
 - Apostrophes are written with tone numbers too, so `Xī'ān` becomes `Xi1'an1`. `Xi1an1` is read as well.
 - Curly apostrophes are read, and straight ones are written. One that isn't needed is dropped, so `ni3'hao3` becomes `nǐhǎo`.

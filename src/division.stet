@@ -66,6 +66,36 @@ pub fn has_e_with_suffix(syllables: [Syllable], word: [TypedLetter]) -> Bool {
   false
 }
 
+// Whether a word's division needs an apostrophe that wasn't typed, where a slip is as likely.
+//
+// This too is asked once the word is divided, so that no worse division gets past it.
+pub fn has_doubtful_boundary(syllables: [Syllable], word: [TypedLetter]) -> Bool {
+  proved require is_division(syllables, word, 0)
+  claim result == not has_sure_boundaries(syllables, word, 0)
+
+  var start = 0
+  for at, syllable in syllables {
+    invariant is_division(syllables[at..], word, start)
+    invariant has_sure_boundaries(syllables[at..], word, start)
+      == has_sure_boundaries(syllables, word, 0)
+
+    next = syllables.get(at + 1) else break
+    boundary = start + syllable.letters.size
+    (before, after) = (word[start..boundary], word[boundary..boundary + next.letters.size])
+    if lacks_apostrophe(word, boundary) and may_be_one_syllable(before, after) { return true }
+    start = boundary
+  }
+
+  false
+}
+
+// Whether these could be the halves of a misspelled syllable, as "shu" and "ei3" are.
+fn may_be_one_syllable(before: [TypedLetter], after: [TypedLetter]) -> Bool {
+  claim result == not may_supply_apostrophe(before, after)
+
+  not before.any(has_tone) and after.any(has_full_tone)
+}
+
 // Extends the plans for the later positions by one syllable.
 fn best_plan(word: [TypedLetter], start: Int, plans: [Plan?]) -> Plan? {
   require 0 <= start < word.size and plans.size == word.size
@@ -224,6 +254,10 @@ fn only_tone(typed: [TypedLetter]) -> Tone? {
 }
 
 fn has_tone(typed: TypedLetter) -> Bool { typed.mark is not none or typed.number is not none }
+
+fn has_full_tone(typed: TypedLetter) -> Bool {
+  typed.mark is not none or typed.number is not none | some(:neutral)
+}
 
 // The claims above are written in terms of these definitions.
 

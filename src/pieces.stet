@@ -56,6 +56,7 @@ fn classify(typed: [Char]) -> Kind {
   letters = typing.read_letters(typed) else return :unreadable
   syllables = division.divide(letters) else return :unreadable
   if division.has_e_with_suffix(syllables, letters) { return :unreadable }
+  if division.has_doubtful_boundary(syllables, letters) { return :unreadable }
   :pinyin(syllables)
 }
 

@@ -132,10 +132,11 @@ test "a syllable with the suffix -r survives the round trip, or is refused if it
 // Looking for another division would turn "tiane2r5" into ti-a-ner2, and report nothing.
 test "the suffix -r doesn't change whether an e is read as a syllable of its own" {
   for first in spellings {
-    plain = to_marks("{first}e2").text
-    if plain.ends_with("'é") {
+    if to_marks("{first}e5").text.ends_with("'e") {
       expect_refused("{first}e2r5")
+      expect_refused("{first}e5r5")
     } else {
+      plain = to_marks("{first}e2").text
       expect to_marks("{first}e2r5") == unreported("{plain}r")
     }
   }

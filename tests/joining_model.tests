@@ -17,7 +17,7 @@ table Word     | typed: Str | standard: Str | role: Role {
   colon        | "nu:3"     | "nü3"         | :stem
   mixed        | "ǒuran2"   | "ou3ran2"     | :stem
   name         | "Li3"      | "Li3"         | :stem
-  e            | "tiane2"   | "tian5e2"     | :closed
+  e            | "tian'e2"  | "tian5e2"     | :closed
   er           | "er3"      | "er3"         | :closed
   suffixed     | "na3r5"    | "nar3"        | :closed
   r5           | "r5"       | "r5"          | :suffix
