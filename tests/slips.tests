@@ -50,3 +50,11 @@ test "no slip of one key cuts a syllable's tone off behind an apostrophe" {
     expect to_parts("{typed}{tone}") is not [.., :other(_), :syllable(_)]
   }
 }
+
+test "a misplaced mark and a number don't make two syllables" {
+  expect_refused(each("xìe4", "xìe5", "xìe0", "xìe4r", "Zhōnggúo2", "xīan1", "kěai4", "hǎo3"))
+}
+
+test "a misplaced mark is still mended, and the styles can still be mixed" {
+  expect to_marks("xìe xī'an1 xi1ān nǐhao3 nǚer") == unreported("xiè xī'ān xī'ān nǐhǎo nǚ'er")
+}
