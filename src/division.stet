@@ -286,10 +286,12 @@ pub spec fn has_sure_boundaries(syllables: [Syllable], word: [TypedLetter], star
     and has_sure_boundaries(syllables[1..], word, boundary)
 }
 
-// After a syllable with no mark or number, the next may only be neutral.
+// A number ends its syllable for certain. After a mark, the next syllable may have no number, and
+// after neither, it may only be neutral.
 spec fn may_supply_apostrophe(before: [TypedLetter], after: [TypedLetter]) -> Bool {
-  if any each in before { not is_bare(each) } { return true }
-  every each in after { each.mark is none and each.number is none | some(:neutral) }
+  if before.any(each => each.mark is not none) { return after.all(each => each.number is none) }
+  if before.any(each => each.number is not none) { return true }
+  after.all(each => each.mark is none and each.number is none | some(:neutral))
 }
 
 pub spec fn has_suffixed_e(syllables: [Syllable], word: [TypedLetter], start: Int) -> Bool {

@@ -1,6 +1,7 @@
 // Typing slips that would add a syllable or lose a tone. People trust whatever isn't reported.
 
 import pinyin { Conversion, to_marks, to_parts }
+import unicode
 import ../src/inventory
 import ./cards { expect_refused, unreported }
 
@@ -57,4 +58,56 @@ test "a misplaced mark and a number don't make two syllables" {
 
 test "a misplaced mark is still mended, and the styles can still be mixed" {
   expect to_marks("xìe xī'an1 xi1ān nǐhao3 nǚer") == unreported("xiè xī'ān xī'ān nǐhǎo nǚ'er")
+}
+
+test "a syllable with a number is refused, whichever of its letters has a mark" {
+  (mark, number) = (each('\u{304}', '\u{301}', '\u{30c}', '\u{300}'), each(0..=5))
+  for letters in spellings.map(spelling => spelling.char_list()) {
+    for at in 1..=letters.size {
+      marked = unicode.nfc(Text.from_chars(letters[..at] + [mark] + letters[at..]))
+      expect_refused("{marked}{number}")
+      expect_refused("nǐ{marked}r{number}ma")
+    }
+  }
+}
+
+// The ways to type a syllable's tone, or to leave it out.
+type Toning = bare | marked | numbered | five | zero
+
+fn typed_with(spelling: Str, toning: Toning) -> Text {
+  match toning {
+    :bare => spelling
+    :marked => to_marks("{spelling}4").text
+    :numbered => "{spelling}2"
+    :five => "{spelling}5"
+    :zero => "{spelling}0"
+  }
+}
+
+table needs_typed_apostrophe(before: Toning, after: Toning) -> Bool {
+  :bare   | :marked or :numbered        => true
+  :marked | :numbered or :five or :zero => true
+  _       | _                           => false
+}
+
+test "a missing apostrophe is refused or supplied by how the tones beside it are typed" {
+  set_time_limit(120s)
+  for first in spellings {
+    for second in spellings.filter(spelling => "aeo".has(spelling[0])) {
+      // Some pairs divide another way, as xi and an do.
+      if to_marks(first + second).text != "{first}'{second}" { continue }
+      for before in Toning.all {
+        for after in Toning.all {
+          (head, tail) = (typed_with(first, before), typed_with(second, after))
+          mended = unreported("{to_marks(head).text}'{to_marks(tail).text}")
+          expect to_marks("{head}'{tail}") == mended
+          if needs_typed_apostrophe(before, after) {
+            expect_refused(head + tail)
+          } else {
+            expect to_marks(head + tail) == mended
+          }
+        }
+      }
+    }
+  }
 }
