@@ -27,7 +27,7 @@ None.
 - Curly apostrophes are read, and straight ones are written. One that isn't needed is dropped, so `ni3'hao3` becomes `nǐhǎo`.
 - Inside a word, `‘` is an apostrophe only straight before a, e or o, in either case and with any accent. Before any other letter, or a digit, it's punctuation, which ends the word.
 - A mark on the wrong vowel is moved, and doesn't show a boundary, so `haǒ` is `hǎo` and `xīan` is `xiān`. But a syllable that ends in -er has to have its mark on the e, so `nǚer` is `nǚ'er`. A breve (ă) is read as a third tone.
-- A syllable with both a mark and a number is unreadable, even if they agree. A marked a and a numbered o after it count as one syllable, as in `hǎo3`, so `wā'o4` needs its apostrophe.
+- A syllable with both a mark and a number is unreadable, even if they agree.
 - ü is always written as `ü`, except after j, q, x and y, where it's `u`.
 - `u:` means ü only after l, n, j, q, x or y, and before a letter or a digit. If that word also has a tone mark (`chūqu:nǐ`), or a 5, a 0 or a finished ü before the colon (`lu5:ni3`, `nv5:ni3`, `nu:5:ni3`, `lv:ni3`), it's unreadable, since the colon could be punctuation.
 - A syllable with such a `u:` needs a tone number, 0 to 5, if another follows it in the word. So `chu1qu:ni3` and `lu:xing2` are unreadable, but `lu:e4duo2` and `ce4lu:e` are read.

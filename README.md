@@ -114,6 +114,7 @@ These could mean two things, so they're reported as unreadable.
 | A raised or lowered digit in a word: `ni³hao³`, `ni₃hao₃`, `ni3hao3²` | `ni3hao3`, with a space before any footnote |
 | The syllable e, its number and then the suffix -r: `e2r5`, `e2r` | `e2 r5`, or `er2` for the syllable ér |
 | A missing apostrophe, after a syllable with no mark or number and before one with a tone from 1 to 4: `xioa3`, `xioǎ`, `shuei3`, `tiane2` | `xiao3` or `shui3` for one syllable, and `tian1e2` or `tian'e2` for two |
+| A missing apostrophe, after a syllable with a mark and before one with a number from 0 to 5: `xìe4`, `hǎo3`, `kěai4` | `xiè` or `xie4` for one syllable, and `kě'ai4`, `kěài` or `ke3ai4` for two |
 
 These are read one way, and aren't reported.
 
@@ -143,7 +144,7 @@ These hold of `to_marks` and `to_numbers`, for every text, joined or not. Their 
 - The result is in the style that you asked for, and reads back as the same syllables with the same tones, unless you ask for spoken ones.
 - Spoken tones make one change: a third tone becomes a second before another third. That happens inside a word, and across spaces, a lone `-` or a suffix that stands apart (`na3 r5 you3`).
 - With written tones, the result has the same tones 1 to 4 as your text, in the same order. With any option, no letter from a to z is lost, added or moved, apart from u and v, which can stand for ü.
-- A word is reported exactly when it can't be divided into legal syllables, or is typed in a way that's refused. The first table of limits lists such ways. NOTES.md says where a word ends, and has the others, such as a mark and a number on one syllable (`hǎo3`), or `u:` in a word that has a mark (`lu:3xíng`).
+- A word is reported exactly when it can't be divided into legal syllables, or is typed in a way that's refused. The first table of limits lists such ways. NOTES.md says where a word ends, and has the others, such as a mark and a number on one syllable (`xiè4`), or `u:` in a word that has a mark (`lu:3xíng`).
 - A reported word is left unchanged with any option. So is the text between words, apart from the spaces that joining removes.
 - Words are joined only when you ask, and then at exactly the spaces that the rules and limits above give. Each syllable keeps its letters and its written tone, except that a joined `r5` or `r0` becomes the last letter of the one before it.
 - A `‘` is never dropped or changed, unless the next letter is a, e or o.

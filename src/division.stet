@@ -89,11 +89,15 @@ pub fn has_doubtful_boundary(syllables: [Syllable], word: [TypedLetter]) -> Bool
   false
 }
 
-// Whether these could be the halves of a misspelled syllable, as "shu" and "ei3" are.
+// Whether these could be the halves of a misspelled syllable ("shuei3"), or of one that has both a
+// mark and a number ("xìe4").
 fn may_be_one_syllable(before: [TypedLetter], after: [TypedLetter]) -> Bool {
   claim result == not may_supply_apostrophe(before, after)
 
-  not before.any(has_tone) and after.any(has_full_tone)
+  is_misspelled = not before.any(has_tone) and after.any(has_full_tone)
+  is_toned_twice =
+    before.any(each => each.mark is not none) and after.any(each => each.number is not none)
+  is_misspelled or is_toned_twice
 }
 
 // Extends the plans for the later positions by one syllable.
