@@ -106,8 +106,6 @@ fn best_plan(word: [TypedLetter], start: Int, plans: [Plan?]) -> Plan? {
   proved require every at in start + 1..word.size { is_right(plans[at], word, at, plans) }
   claim is_right(result, word, start, plans)
 
-  if splits_marked_ao(word, start) { return none }
-
   var best: Plan? = none
   own_apostrophes = if lacks_apostrophe(word, start) { 1 } else { 0 }
   for last in start..min(start + inventory.max_letters, word.size) {
@@ -145,23 +143,6 @@ fn lacks_apostrophe(word: [TypedLetter], start: Int) -> Bool {
   require 0 <= start < word.size
 
   start > 0 and needs_apostrophe(word[start].letter) and not word[start - 1].has_apostrophe
-}
-
-// Whether a syllable that started here would be the "o3" of "hǎo3", or the "or3" of "hǎor3". That
-// number is a second tone for the marked syllable, and mustn't turn it into "hǎ'ǒ". No other final
-// has a vowel after its mark that could start a syllable.
-fn splits_marked_ao(word: [TypedLetter], start: Int) -> Bool {
-  require 0 <= start < word.size
-  claim result == is_inside_twice_toned_ao(word, start)
-
-  before = word.get(start - 1) else return false
-  is_marked_a = before.letter is 'a' | 'A' and before.mark is not none
-  if not is_marked_a or before.has_apostrophe or word[start].letter is not 'o' | 'O' {
-    return false
-  }
-
-  word[start].number is not none
-    or (word.get(start + 1) is some(next) and next.letter is 'r' | 'R' and next.number is not none)
 }
 
 // No syllable may follow one like this, since its colon could be punctuation, as in "chu1qu:ni3".
@@ -329,22 +310,12 @@ pub spec fn is_read_at(syllable: Syllable, word: [TypedLetter], start: Int) -> B
   0 <= start < end <= word.size
     and is_legal(syllable.letters, syllable.tone, end - start == word.size)
     and spells(word[start..end], syllable)
-    and not is_inside_twice_toned_ao(word, start)
     and (end == word.size or may_be_followed(word[start..end]))
 }
 
 // A syllable that's typed with "u:" needs a tone number if another comes after it.
 spec fn may_be_followed(typed: [TypedLetter]) -> Bool {
   (every each in typed { not each.has_colon }) or any each in typed { each.number is not none }
-}
-
-// Whether `at` is the o of an "ao" or "aor" that has a mark on its a, and a number after it.
-spec fn is_inside_twice_toned_ao(word: [TypedLetter], at: Int) -> Bool {
-  missing_at(word, at) == 1
-    and word[at - 1] is TypedLetter { letter: 'a' | 'A', mark: some(_), .. }
-    and word[at].letter is 'o' | 'O'
-    and (word[at].number is not none
-      or word.get(at + 1) is some(TypedLetter { letter: 'r' | 'R', number: some(_), .. }))
 }
 
 spec fn is_no_worse(a: (Int, Int), b: (Int, Int)) -> Bool {
