@@ -111,3 +111,13 @@ test "a missing apostrophe is refused or supplied by how the tones beside it are
     }
   }
 }
+
+test "a full-width colon that could be part of a ü makes its word unreadable" {
+  expect_refused(each("nu：3", "lu：e4", "LU：È", "lu5：e4", "lu：3xing2", "nu：３"))
+}
+
+test "any other full-width colon is punctuation" {
+  expect to_marks("chu1qu：ni3 lu4：3 hu2lu： e4 shuo1：e4")
+    == unreported("chūqu：nǐ lù：3 húlu： è shuō：è")
+  expect to_marks("gui1nu：") == unreported("guīnu：")
+}
