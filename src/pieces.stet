@@ -144,6 +144,7 @@ pub spec fn continues_piece(text: [Char], at: Int) -> Bool {
     '\'' | '’' | 'ʼ' => starts_word(text[at + 1..])
     '‘' => starts_word(text[at + 1..]) and starts_like_a_e_or_o(text[at + 1..])
     ':' => starts_word(text[at + 1..]) and ends_like_u(decomposed(text[..at]))
+    '：' => starts_like_digit_or_e(text[at + 1..]) and ends_like_u(decomposed(text[..at]))
     else => false
   }
 }
@@ -155,6 +156,10 @@ pub spec fn starts_word(text: [Char]) -> Bool {
 // The letter may be in either case, and have any accents.
 pub spec fn starts_like_a_e_or_o(text: [Char]) -> Bool {
   text.first() is some(char) and parts_of(char)[0] is 'a' | 'e' | 'o' | 'A' | 'E' | 'O'
+}
+
+pub spec fn starts_like_digit_or_e(text: [Char]) -> Bool {
+  starts_word(text) and (not is_latin_letter(text[0]) or parts_of(text[0])[0] is 'e' | 'E')
 }
 
 pub spec fn is_kind_of(kind: Kind, typed: [Char]) -> Bool {

@@ -182,7 +182,7 @@ test "a bare colon after a numbered u or ü is kept, however that's typed" {
 
 // Careless typing is made of these, which were chosen because each can be read in several ways.
 const letter_fragments = "a,e,o,i,u,v,ü,ê,n,g,r,m,h,j,Lu,xi,an,ǎ,è,nu:,qv,yuu"
-const other_fragments = "1,3,5,0,7,³,',’,‘,:, ,-,\u{301},\u{308},好"
+const other_fragments = "1,3,5,0,7,³,',’,‘,:,：, ,-,\u{301},\u{308},好"
 
 const fragments: List<Text> =
   "{letter_fragments},{other_fragments}".split(',').map(each => "{each}")
@@ -215,7 +215,7 @@ test "every run of six characters around a colon reads the same after any conver
   set_time_limit(120s)
   var runs: List<Text> = ["l", "J"]
   for _ in 1..6 {
-    runs = runs.flat_map(run => "uvü:53a'".char_list().map(char => "{run}{char}"))
+    runs = runs.flat_map(run => "uvü:：53ae'".char_list().map(char => "{run}{char}"))
     for run in runs { expect_consistent(run) }
   }
 }
