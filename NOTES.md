@@ -31,6 +31,7 @@ None.
 - ü is always written as `ü`, except after j, q, x and y, where it's `u`.
 - `u:` means ü only after l, n, j, q, x or y, and before a letter or a digit. If that word also has a tone mark (`chūqu:nǐ`), or a 5, a 0 or a finished ü before the colon (`lu5:ni3`, `nv5:ni3`, `nu:5:ni3`, `lv:ni3`), it's unreadable, since the colon could be punctuation.
 - A syllable with such a `u:` needs a tone number, 0 to 5, if another follows it in the word. So `chu1qu:ni3` and `lu:xing2` are unreadable, but `lu:e4duo2` and `ce4lu:e` are read.
+- A full-width colon (U+FF1A) is part of a word where a plain one would be, but only straight before a digit of any kind or an e, in either case and with any accent. It makes the word unreadable, and never finishes a ü. Anywhere else it's punctuation, as in `chu1qu：ni3` and `lu4：3`.
 - A colon at the end of a word is punctuation, so `gui1nu:` becomes `guīnu:`, and isn't reported.
 - Every syllable but er and the interjections below may take the suffix -r, so `nver2` is `nüér`.
 - The suffix -r is part of its syllable, so `na3r5` comes back as `nar3`. A word is unreadable if its winning division has the syllable e, then a tone number from 0 to 5, and then the suffix, as `e2r5` and `tiane2r` do. Marks couldn't tell that from er.

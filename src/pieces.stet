@@ -89,7 +89,14 @@ fn is_in_word(text: [Char], at: Int) -> Bool {
   // Where no apostrophe could be needed, this is an opening quote, as in "shuo1‘ni3hao3’".
   if char == '‘' { return needs_apostrophe(decompose([text[at + 1]])[0]) }
 
-  typing.is_apostrophe(char) or (char == ':' and typing.takes_colon(text[..at]))
+  // People type no space after a full-width colon, so it's suspect only as in "nu：3" or "lu：e4".
+  is_colon = char == ':' or (char == '：' and is_digit_or_e(text[at + 1]))
+  typing.is_apostrophe(char) or (is_colon and typing.takes_colon(text[..at]))
+}
+
+// This is asked only of a letter or a digit.
+fn is_digit_or_e(char: Char) -> Bool {
+  not is_latin_letter(char) or decompose([char])[0] is 'e' | 'E'
 }
 
 // This takes in more than pinyin uses, so that "mañana" is one unreadable word, and not the two

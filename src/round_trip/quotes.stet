@@ -1,19 +1,33 @@
-// A ‘ that was punctuation before a typed word is still punctuation before its new spelling.
+// A ‘ or a ： that was punctuation before a typed word still is before its new spelling.
 
-import ../accents { decomposed }
+import ../accents { decomposed, parts_of }
 import ../division { is_division, spells }
-import ../pieces { starts_like_a_e_or_o }
 import ../syllable { Syllable }
 import ../typing { TypedLetter, letters_of, typed_by }
 
-pub spec fn is_a_e_or_o(letter: Char) -> Bool {
-  letter is 'a' | 'e' | 'ê' | 'o' | 'A' | 'E' | 'Ê' | 'O'
+// All that those two can see of the letter after them.
+pub spec type Opening = a_or_o | e | other
+
+pub spec fn opening_of(letter: Char) -> Opening {
+  if letter is 'ê' | 'Ê' { :e } else { opening_of_key(letter) }
 }
 
-// Whether a word starts with a, e or o depends only on its syllables, and not on how they're typed.
+spec fn opening_of_key(key: Char) -> Opening {
+  match key {
+    'a' | 'o' | 'A' | 'O' => :a_or_o
+    'e' | 'E' => :e
+    else => :other
+  }
+}
+
+pub spec fn opening(text: [Char]) -> Opening {
+  if text.first() is some(char) { opening_of_key(parts_of(char)[0]) } else { :other }
+}
+
+// How a word opens depends only on its syllables, and not on how they're typed.
 pub proof fn first_syllable_decides(typed: [Char], word: [TypedLetter], syllables: [Syllable]) {
   require letters_of(typed) == some(word), is_division(syllables, word, 0), not syllables.is_empty()
-  claim starts_like_a_e_or_o(typed) == is_a_e_or_o(syllables[0].letters[0])
+  claim opening(typed) == opening_of(syllables[0].letters[0])
 
   first_key_decides(decomposed(typed), word)
   unfold spells(word[0..syllables[0].letters.size], syllables[0])
@@ -25,7 +39,7 @@ proof fn first_key_decides(keys: [Char], word: [TypedLetter]) {
   decreases keys.size
   claim keys.is_empty() == word.is_empty()
   claim if keys.first() is some(key) and word.first() is some(first) {
-    (key is 'a' | 'e' | 'o' | 'A' | 'E' | 'O') == is_a_e_or_o(first.letter)
+    opening_of_key(key) == opening_of(first.letter)
   }
 
   if not keys.is_empty() and typed_by(keys[..keys.size - 1]) is some(before) {

@@ -3,7 +3,7 @@
 import ../accents { decomposed }
 import ../division { is_division }
 import ../pieces {
-  Piece, continues_piece, cut, is_kind_of, is_reading, is_word, piece_end, starts_like_a_e_or_o,
+  Piece, continues_piece, cut, is_kind_of, is_reading, is_word, piece_end, starts_like_digit_or_e,
   starts_word, typed_text, written_piece,
 }
 import ../sandhi { only_raises_thirds }
@@ -11,7 +11,7 @@ import ../syllable { Style, Syllable, written_word }
 import ../typing { TypedLetter, ends_like_u, letters_of }
 import ./colons { ends_in_neutral_u, syllables_decide }
 import ./letters { is_one_word }
-import ./quotes { first_syllable_decides, is_a_e_or_o }
+import ./quotes { first_syllable_decides, opening, opening_of }
 import ./words { are_legal, is_legal_piece, is_legal_word }
 
 // What the round trip needs to know of a piece. It's true of one that was just read, and of a run
@@ -20,7 +20,7 @@ pub spec fn is_sound(piece: Piece) -> Bool {
   :pinyin(syllables) = piece.kind else return is_kind_of(piece.kind, piece.typed)
   is_legal_word(syllables)
     and is_word(piece.typed)
-    and starts_like_a_e_or_o(piece.typed) == is_a_e_or_o(syllables[0].letters[0])
+    and opening(piece.typed) == opening_of(syllables[0].letters[0])
     and ends_like_u(decomposed(piece.typed)) == ends_in_neutral_u(syllables)
 }
 
@@ -81,7 +81,7 @@ proof fn piece_reads_back(given: Piece, changed: Piece, style: Style, again: Pie
 spec fn can_replace(spelled: [Char], piece: Piece) -> Bool {
   if piece.kind is not :pinyin(_) { return spelled == piece.typed }
   is_one_word(spelled)
-    and starts_like_a_e_or_o(spelled) == starts_like_a_e_or_o(piece.typed)
+    and opening(spelled) == opening(piece.typed)
     and ends_like_u(decomposed(spelled)) == ends_like_u(decomposed(piece.typed))
 }
 
@@ -144,7 +144,8 @@ spec fn start_alike(a: [Char], b: [Char]) -> Bool {
 
 spec fn words_start_alike(a: [Char], b: [Char]) -> Bool {
   starts_word(a) == starts_word(b)
-    and if starts_word(b) { starts_like_a_e_or_o(a) == starts_like_a_e_or_o(b) }
+    and (if starts_word(b) { opening(a) == opening(b) })
+    and if starts_like_digit_or_e(a) { starts_like_digit_or_e(b) }
 }
 
 proof fn cuts_stay(given: [Piece], changed: [Piece], style: Style, rest: [Char], new_rest: [Char]) {
