@@ -1,6 +1,6 @@
 // Typing slips that would add a syllable or lose a tone. People trust whatever isn't reported.
 
-import pinyin { Conversion, to_marks, to_parts }
+import pinyin { Conversion, Mismatch, pair, to_marks, to_parts }
 import unicode
 import ../src/inventory
 import ./cards { all_conversions, expect_refused, unreported }
@@ -167,4 +167,21 @@ test "a full-width colon is in a word only before a digit or an e of any kind" {
       expect_kept_apart("lu", "：", "{char}")
     }
   }
+}
+
+test "a tone sign makes the word before it unreadable" {
+  expect_refused(each("niˇhaoˇ", "maˊ", "ma˧˥", "ni3ˇ", "xiˉ'anˉ", "3ˇge4"))
+  expect pair("你好", "niˇhaoˇ") fails Mismatch { characters: some("你"), pinyin: some("niˇhaoˇ") }
+}
+
+test "a tone sign never starts a word, and the dot is punctuation" {
+  expect to_marks("ㄋㄧˇni3 ˇ ma˙") == unreported("ㄋㄧˇnǐ ˇ ma˙")
+  expect pair("你", "ni3 ㄋㄧˇ").map(segment => (segment.characters, segment.syllable?.text))
+    == [("你", some("nǐ"))]
+}
+
+test "a tone sign belongs to a number or a Latin word too" {
+  expect to_marks("3ˇ ge4") == unreported("3ˇ gè")
+  expect pair("3", "3ˇ") fails Mismatch { characters: some("3"), pinyin: some("3ˇ") }
+  expect pair("Aˇ好", "Aˇ hao3").map(segment => segment.characters) == ["Aˇ", "好"]
 }
