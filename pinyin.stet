@@ -21,6 +21,7 @@ import ./src/round_trip/joins
 import ./src/round_trip/texts
 import ./src/sandhi
 import ./src/syllable
+import ./src/typing
 
 // `:written` keeps each tone as it's given. `:spoken` shows a third tone before another third as
 // the second tone that's heard, so that "ni3hao3" becomes "níhǎo".
@@ -167,6 +168,13 @@ pub proof fn keeps_opening_quotes(text: Str) {
   opening_quotes_end_words(text.char_list())
 }
 
+// No word is converted with a tone sign in it or straight after it, where that tone would be lost.
+pub proof fn loses_no_tone_sign(text: Str) {
+  claim avoid_tone_signs(cut(text.char_list()))
+
+  tone_signs_are_refused(text.char_list())
+}
+
 fn convert(text: Str, tones: Tones, style: Style, spacing: Spacing) -> Conversion {
   claim reads_back(result.text, read_words(text.char_list(), spacing), tones, style)
   claim keeps_letters_and_tones(result.text, text, tones)
@@ -283,4 +291,20 @@ spec fn has_no_opening_quote(word: [Char]) -> Bool {
       word.get(at + 1) is some(next) and parts_of(next)[0] is 'a' | 'e' | 'o' | 'A' | 'E' | 'O'
     }
   }
+}
+
+spec fn avoid_tone_signs(all: [[Char]]) -> Bool {
+  every at, piece in all {
+    if is_word(piece) and not is_unreadable(piece) {
+      has_no_tone_sign(piece) and if all.get(at + 1) is some([next, ..]) { not is_tone_sign(next) }
+    }
+  }
+}
+
+spec fn has_no_tone_sign(chars: [Char]) -> Bool {
+  every char in chars { not is_tone_sign(char) }
+}
+
+spec fn is_tone_sign(char: Char) -> Bool {
+  char is 'ˉ' | 'ˊ' | 'ˇ' | '\u{02cb}' | '˥' | '˦' | '˧' | '˨' | '˩'
 }

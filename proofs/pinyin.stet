@@ -31,6 +31,39 @@ proof fn opening_quotes_end_words(text: [Char]) {
   }
 }
 
+proof fn tone_signs_are_refused(text: [Char]) {
+  decreases text.size
+  claim avoid_tone_signs(cut(text))
+
+  if not text.is_empty() {
+    end = pieces.piece_end(text, 1)
+    texts.where_a_piece_ends(text, 1, end)
+    no_key_is_a_tone_sign(accents.decomposed(text[..end]))
+    tone_signs_are_keys(text[..end])
+    prove if is_word(text[..end]) and end < text.size { not is_tone_sign(text[end]) }
+    prove cut(text) == [text[..end]] + cut(text[end..])
+    prove if end < text.size { cut(text[end..])[0][0] == text[end] }
+    tone_signs_are_refused(text[end..])
+  }
+}
+
+proof fn no_key_is_a_tone_sign(keys: [Char]) {
+  claim typing.typed_by(keys) is none or has_no_tone_sign(keys)
+
+  if not keys.is_empty() { no_key_is_a_tone_sign(keys[..keys.size - 1]) }
+}
+
+proof fn tone_signs_are_keys(word: [Char]) {
+  claim if has_no_tone_sign(accents.decomposed(word)) { has_no_tone_sign(word) }
+
+  if word.first() is some(first) {
+    prove word == [first] + word[1..]
+    accents.modifiers_are_whole(first)
+    accents.decomposed_join([first], word[1..])
+    tone_signs_are_keys(word[1..])
+  }
+}
+
 proof fn converts_alike(text: Str, first: Style, second: Style, spacing: Spacing) {
   claim convert(convert(text, :written, first, spacing).text, :written, second, :kept)
     == convert(text, :written, second, spacing)

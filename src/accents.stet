@@ -129,3 +129,12 @@ pub proof fn parts_of_pinyin() {
   unfold parts_of('\u{30c}')
   unfold parts_of('\u{300}')
 }
+
+// The tone signs are among these modifier letters.
+pub proof fn modifiers_are_whole(char: Char) {
+  claim if char is '\u{2c7}'..='\u{2e9}' { parts_of(char) == [char] }
+
+  prove every each in '\u{2c7}'..='\u{2e9}' { not decompositions.has(each) }
+
+  unfold parts_of(char)
+}

@@ -147,7 +147,7 @@ pub spec fn continues_piece(text: [Char], at: Int) -> Bool {
 
   if not starts_word(text) { return not is_letter_or_digit(text[at]) }
   is_letter_or_digit(text[at]) or match text[at] {
-    '\u{300}'..='\u{36f}' => true
+    '\u{300}'..='\u{36f}' | '\u{2c7}' | '\u{2c9}'..='\u{2cb}' | '\u{2e5}'..='\u{2e9}' => true
     '\'' | '’' | 'ʼ' => starts_word(text[at + 1..])
     '‘' => starts_word(text[at + 1..]) and starts_like_a_e_or_o(text[at + 1..])
     ':' => starts_word(text[at + 1..]) and ends_like_u(decomposed(text[..at]))

@@ -29,7 +29,7 @@ test outline {
 }
 
 // The claims share the code's idea of a letter or a digit, so they wouldn't notice a slip in it.
-test "only a Latin letter, a digit, an accent or an apostrophe joins two numbered syllables" {
+test "only a Latin letter, digit, accent, tone sign or apostrophe joins two numbered syllables" {
   set_time_limit(120s)
   for code in 0..0x11_0000 {
     char = Char.of(u32(code)) else continue
@@ -38,6 +38,7 @@ test "only a Latin letter, a digit, an accent or an apostrophe joins two numbere
     joins = (category.label.starts_with("L") and unicode.script(char) is :latin)
       or category is :decimal_number
       or "⁰¹²³⁴⁵⁶⁷⁸⁹₀₁₂₃₄₅₆₇₈₉".chars.has(char)
+      or "ˉˊˇ\u{02cb}˥˦˧˨˩".chars.has(char)
       or char is '\u{300}'..='\u{36f}' | '\'' | '’' | 'ʼ'
     expect (outline("ni3{char}hao3") == "[ni3]{char}[hao3]") != joins
   }

@@ -182,7 +182,7 @@ test "a bare colon after a numbered u or ü is kept, however that's typed" {
 
 // Careless typing is made of these, which were chosen because each can be read in several ways.
 const letter_fragments = "a,e,o,i,u,v,ü,ê,n,g,r,m,h,j,Lu,xi,an,ǎ,è,nu:,qv,yuu"
-const other_fragments = "1,3,5,0,7,³,',’,‘,:,：, ,-,\u{301},\u{308},好"
+const other_fragments = "1,3,5,0,7,³,ˇ,',’,‘,:,：, ,-,\u{301},\u{308},好"
 
 const fragments: List<Text> =
   "{letter_fragments},{other_fragments}".split(',').map(each => "{each}")

@@ -185,3 +185,15 @@ test "a tone sign belongs to a number or a Latin word too" {
   expect pair("3", "3ˇ") fails Mismatch { characters: some("3"), pinyin: some("3ˇ") }
   expect pair("Aˇ好", "Aˇ hao3").map(segment => segment.characters) == ["Aˇ", "好"]
 }
+
+test "no syllable is given a tone when a tone sign comes after it" {
+  sign = each("ˉˊˇ\u{02cb}˥˦˧˨˩".char_list())
+  for spelling in spellings {
+    for toning in Toning.all {
+      typed = typed_with(spelling, toning)
+      expect_refused("{typed}{sign}")
+      expect_refused("{typed}{sign}ma5")
+      expect_kept_apart("ni3", " {sign}", typed)
+    }
+  }
+}

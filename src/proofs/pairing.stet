@@ -24,6 +24,7 @@ proof fn word_has_no_han(text: [Char]) {
 proof fn han_is_in_no_word(char: Char) {
   claim if is_letter_or_digit(char) { not is_han(char) }
   claim if char is '\u{300}'..='\u{36f}' | '\'' | '’' | 'ʼ' | '‘' | ':' | '：' { not is_han(char) }
+  claim if char is '\u{2c7}'..='\u{2e9}' { not is_han(char) }
 
   no_digit_is_han(char)
 }
