@@ -20,6 +20,7 @@ None.
 ## Other rules
 - A word is a run of Latin letters and digits, with any apostrophes inside it. A hyphen ends a word. A number on its own isn't a word, but `2027nian2` is one, and is unreadable.
 - Full-width digits, the raised digits ⁰ to ⁹ and the lowered digits ₀ to ₉ are part of a word, and make it unreadable, as in `ni３`, `ni³hao³` and `ni₃hao₃`. With no letter, as in `10²`, they're a number. Circled digits are punctuation.
+- The tone signs ˉ ˊ ˇ ˋ (U+02C9, U+02CA, U+02C7, U+02CB) and ˥ to ˩ (U+02E5 to U+02E9) belong to the word or number that they come straight after, and make a word unreadable. They never start one, so after Zhuyin or a space they're other text. The dot ˙ is punctuation.
 - A tone number or an apostrophe ends a syllable. Otherwise the division with the fewest apostrophes wins, then the one with the fewest syllables, and then the one whose early syllables are longest, unless a shorter one saves moving a mark. So `fangan` is fan-gan, `xian` is one syllable, and `gǔao` is `gǔ'ao`.
 - A word is divided before it's refused for a missing apostrophe, and is never given a worse division to escape that.
 - A word with no tone at all is respelled too, so `Tiananmen` becomes `Tian'anmen`. So is anything else that divides into syllables: `tea` becomes `te'a`, and `A4` becomes `À`.
@@ -43,6 +44,7 @@ None.
 - An interjection, or a lone `r5` or `r0` that can't be a suffix, keeps its spaces when joining, and isn't reported. Joined, `a1 n5` and `e2 r5` would read back as the syllables `ān` and `ér`, and `m2 sha2` and `er2 r5` wouldn't read back at all.
 - Converted words are in Unicode's composed form (NFC), whichever form they were typed in.
 - In a pairing, punctuation may come between the words that repeat a Latin word or a number, so `O.K.` repeats `OK`, and `3.5` repeats `35`. One word of the pinyin can't repeat two, so `OK` doesn't repeat `O.K.`.
+- A Latin word or a number among a card's characters ends where it would in the pinyin, so `Aˇ` and `menu：3` each have to be repeated whole.
 - A readable word that repeats a Latin word still counts for spoken tones, so `买A3纸` and `mai3 A3 zhi3` pair as 买=mái.
 - A repeat is compared character for character, so `OK` doesn't repeat the full-width `ＯＫ`, and an accent has to be encoded the same way on both sides.
 - A Latin word that's only partly repeated is a mismatch where that word starts, so `OK` and `O X` are a mismatch of `OK` and `O`.

@@ -116,6 +116,7 @@ These could mean two things, so they're reported as unreadable.
 | A missing apostrophe, after a syllable with no mark or number and before one with a tone from 1 to 4: `xioa3`, `xioǎ`, `shuei3`, `tiane2` | `xiao3` or `shui3` for one syllable, and `tian1e2` or `tian'e2` for two |
 | A missing apostrophe, after a syllable with a mark and before one with a number from 0 to 5: `xìe4`, `hǎo3`, `kěai4` | `xiè` or `xie4` for one syllable, and `kě'ai4`, `kěài` or `ke3ai4` for two |
 | A full-width colon where `u:` could be ü, straight before a digit or an e: `nu：3`, `lu：e4` | `nu:3` or `lve4`, or a space after a colon that's punctuation |
+| One of the tone signs ˉ ˊ ˇ ˋ or ˥ to ˩ in a word or straight after it: `niˇhaoˇ`, `ma˧˥` | `ni3hao3` or `nǐhǎo`, and `ma2` |
 
 These are read one way, and aren't reported.
 

@@ -83,7 +83,7 @@ fn is_in_word(text: [Char], at: Int) -> Bool {
   require 0 <= at < text.size
 
   char = text[at]
-  if is_letter_or_digit(char) or is_accent(char) { return true }
+  if is_letter_or_digit(char) or is_accent(char) or is_tone_sign(char) { return true }
   if not (at + 1 < text.size and is_letter_or_digit(text[at + 1])) { return false }
 
   // Where no apostrophe could be needed, this is an opening quote, as in "shuo1‘ni3hao3’".
@@ -109,6 +109,12 @@ pub fn is_letter_or_digit(char: Char) -> Bool {
 // are left as punctuation, since dictionaries number senses with them.
 fn is_raised_or_lowered_digit(char: Char) -> Bool {
   char is '⁰' | '¹' | '²' | '³' | '⁴'..='⁹' | '₀'..='₉'
+}
+
+// These are the four signs that Zhuyin writes after a syllable, and the IPA's ˥ to ˩. A word
+// that has one is reported, since its syllables would otherwise be read as neutral.
+fn is_tone_sign(char: Char) -> Bool {
+  char is '\u{2c9}' | '\u{2ca}' | '\u{2c7}' | '\u{2cb}' | '\u{2e5}'..='\u{2e9}'
 }
 
 // The claims above are written in terms of these definitions.
