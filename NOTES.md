@@ -4,10 +4,10 @@
 None.
 
 ## Rules that must always hold
-1. Converting to marks and back keeps every syllable and its marked tone.
+1. Converting to marks and back keeps every syllable and its marked tone, so a word that has been converted is never refused.
 2. Each tone mark is on the proper vowel.
 3. An apostrophe precedes any syllable inside a word that starts with a, e or o.
-4. A word that can be divided into legal syllables is converted, and loses no letter, unless a rule below makes it unreadable.
+4. A word that can be divided into legal syllables is converted, and loses no letter, unless a rule below or in README.md's limits makes it unreadable.
 5. An unreadable word is reported and left exactly as it was typed, in either style and with any option. Whatever lies between words is left unchanged too, apart from the spaces in rule 12.
 6. A tone changes only when I ask for spoken tones, and then only a third tone before another third, which becomes a second.
 7. A `‘` is never dropped or changed, unless the next letter is a, e or o.

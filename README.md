@@ -125,6 +125,9 @@ These are read one way, and aren't reported.
 | A colon that makes a whole syllable with what follows is read as ü: `chu1qu:an1` is `chūquān` | `chu1qu: an1` |
 | A quote that could be an apostrophe is read as one: `shuo1‘ai4’`, `shuo1'ni3'` | `shuo1 ‘ai4’`, `shuo1 'ni3'` |
 | `Xīan` and `nver2` are each read as one syllable | `Xī'an`, `nv'er2` or `nv3er2` |
+| An apostrophe that's left out after n or ng moves a letter to the next syllable: `wǎnān` (晚安) is `wa3nan1` | `wǎn'ān` or `wan3an1` |
+| A slip that spells other syllables is read as those: `xina3` is `xinǎ` | `xian3` |
+| So is one that only adds a neutral syllable: `shuei5` is `shu'ei`, and `shǔei` is `shǔ'ei` | `shui5`, `shuǐ` |
 | With spoken tones, of three or more third tones in a row, all but the last change | A comma at the pause, as in `wo3, hen3 hao3` |
 
 Joining has these limits.
@@ -143,12 +146,13 @@ Pass it the pinyin field of a card, and not the translation. English that happen
 These hold of `to_marks` and `to_numbers`, for every text, joined or not. Their claims are in pinyin.stet.
 - Neither function panics or loops forever. They can still run out of memory.
 - With written tones, converting to marks and back gives the same text and unreadable words as converting straight to numbers. So does converting the other way around. Words that the first conversion joins come back as that one word. The second conversion mustn't ask for joining, or `nǐ hǎo` would go to `ni3 hao3` and come back as `nǐhǎo`.
-- The result is in the style that you asked for, and reads back as the same syllables with the same tones, unless you ask for spoken ones.
+- The result is in the style that you asked for, and reads back as the same syllables with the same tones, unless you ask for spoken ones. So a word that has been converted is never refused afterward.
 - Spoken tones make one change: a third tone becomes a second before another third. That happens inside a word, and across spaces, a lone `-` or a suffix that stands apart (`na3 r5 you3`).
 - With written tones, the result has the same tones 1 to 4 as your text, in the same order. With any option, no letter from a to z is lost, added or moved, apart from u and v, which can stand for ü.
 - A word is reported exactly when it can't be divided into legal syllables, or is typed in a way that's refused. The first table of limits lists such ways. NOTES.md says where a word ends, and has the others, such as a mark and a number on one syllable (`xiè4`), or `u:` in a word that has a mark (`lu:3xíng`).
 - A reported word is left unchanged with any option. So is the text between words, apart from the spaces that joining removes.
 - Words are joined only when you ask, and then at exactly the spaces that the rules and limits above give. Each syllable keeps its letters and its written tone, except that a joined `r5` or `r0` becomes the last letter of the one before it.
+- No word is converted that has one of the tone signs in it or straight after it.
 - A `‘` is never dropped or changed, unless the next letter is a, e or o.
 - Each mark is on an a if there is one, or else on an e or an o, or else on the last vowel.
 - A syllable has an apostrophe before it exactly when it's inside a word and starts with a, e or o.
@@ -168,6 +172,6 @@ The proofs take as given the list of legal syllables, Stet's own libraries, and 
 - Which characters count as Latin letters and digits, including the raised and lowered ones, and that a syllable is legal in capitals too. The code and the definitions share these rules.
 - Accents are taken off as Unicode's NFD does, and converted words are in its composed form (NFC).
 - Which letter takes the mark in an interjection with no vowel, such as ńg.
-- Of two divisions that are equally good, the one with longer early syllables wins, unless the other saves moving a mark. Words with no tones are compared with a model that tries every division. The proof of the rule for `e2r5` takes the winner of a tie from the code.
+- Of two divisions that are equally good, the one with longer early syllables wins, unless the other saves moving a mark. Words with no tones are compared with a model that tries every division. The proofs of the rules for `e2r5` and for a missing apostrophe take the winner of a tie from the code.
 - Which cards pair, which characters share a syllable, and what a mismatch names. That includes the rules for 儿, for variation selectors, for repeating a Latin word, and for never passing over a number or an unreadable word. Cards are compared with a slow model of the rules.
 - A very long word or run of joined words is converted quickly, and a very long card is paired quickly.

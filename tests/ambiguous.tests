@@ -148,6 +148,9 @@ test "typing that could mean two things is read one way, and the other can be ty
   expect to_marks("shuo1‘ai4’, shuo1 ‘ai4’") == unreported("shuō'ài’, shuō ‘ài’")
   expect to_marks("shuo1'ni3', shuo1 'ni3'") == unreported("shuōnǐ', shuō 'nǐ'")
   expect to_marks("Xīan, Xī'an, nver2, nv'er2") == unreported("Xiān, Xī'an, nüér, nü'ér")
+  expect to_numbers("wǎnān wǎn'ān wan3an1") == unreported("wa3nan1 wan3'an1 wan3'an1")
+  expect to_marks("xina3 xian3") == unreported("xinǎ xiǎn")
+  expect to_marks("shuei5 shǔei shui5 shuǐ") == unreported("shu'ei shǔ'ei shui shuǐ")
   expect to_marks("wo3 hen3 hao3", :spoken) == unreported("wó hén hǎo")
   expect to_marks("wo3, hen3 hao3", :spoken) == unreported("wǒ, hén hǎo")
 }
