@@ -41,8 +41,6 @@ proof fn tone_signs_are_refused(text: [Char]) {
     no_key_is_a_tone_sign(accents.decomposed(text[..end]))
     tone_signs_are_keys(text[..end])
     prove if is_word(text[..end]) and end < text.size { not is_tone_sign(text[end]) }
-    prove cut(text) == [text[..end]] + cut(text[end..])
-    prove if end < text.size { cut(text[end..])[0][0] == text[end] }
     tone_signs_are_refused(text[end..])
   }
 }
@@ -57,9 +55,7 @@ proof fn tone_signs_are_keys(word: [Char]) {
   claim if has_no_tone_sign(accents.decomposed(word)) { has_no_tone_sign(word) }
 
   if word.first() is some(first) {
-    prove word == [first] + word[1..]
     accents.modifiers_are_whole(first)
-    accents.decomposed_join([first], word[1..])
     tone_signs_are_keys(word[1..])
   }
 }

@@ -135,6 +135,4 @@ pub proof fn modifiers_are_whole(char: Char) {
   claim if char is '\u{2c7}'..='\u{2e9}' { parts_of(char) == [char] }
 
   prove every each in '\u{2c7}'..='\u{2e9}' { not decompositions.has(each) }
-
-  unfold parts_of(char)
 }

@@ -34,7 +34,6 @@ proof fn step_follows_rules(after: [Piece], before: [Piece], all: [Piece]) {
     prove items_in(before[..before.size - 1])
       == items_in(before[..before.size - 2]) + piece_items(first)
     prove items_in(after) == items_in(before[..before.size - 2]) + piece_items(word)
-    prove items_in(after) == joined_items(all)
   }
 }
 

@@ -58,8 +58,6 @@ pub proof fn joined_word_is_listed(content: Content, word: Piece, first: Piece, 
     if tail is [suffix] and suffix.letters == ['r'] {
       prove suffix.tone is :neutral  // So no tone is lost when the r becomes a suffix.
       last = head.size - 1
-      prove in_syllable(content, whole[last])
-        == in_syllable(content, head[last]) + in_syllable(content, suffix)
       prove in_syllables(content, head)
         == in_syllables(content, head[..last]) + in_syllable(content, head[last])
     }

@@ -73,7 +73,6 @@ proof fn piece_reads_back(given: Piece, changed: Piece, style: Style, again: Pie
   require is_kind_of(again.kind, again.typed), again.typed == written_piece(changed, style)
   claim again.kind == changed.kind
 
-  piece_can_be_replaced(given, changed, style)
   if changed.kind is :pinyin(syllables) { words.word_reads_back(syllables, style, again.kind) }
 }
 
@@ -116,7 +115,6 @@ pub proof fn reading_is_cut(earlier: [Piece], all: [Piece], text: [Char]) {
 
   if not text.is_empty() {
     end = piece_end(text, 1)
-    prove all[0].typed == text[..end] and all[0].typed + text[end..] == text
     reading_is_cut(earlier + [all[0]], all[1..], text[end..])
   }
 }
