@@ -55,6 +55,11 @@ test "an unreadable word doesn't stop its neighbors from being converted" {
     == Conversion { text: "wǒ de iPhone huài le", unreadable: ["iPhone"] }
 }
 
+test "whatever divides into syllables is taken for pinyin, even a unit or an English word" {
+  expect marks("100 m2") == "100 ḿ"
+  expect marks("N1 tea A4") == "N\u{304} te'a À"
+}
+
 test "a number after a marked syllable doesn't split it in two" {
   word = each("hǎo3", "xiǎo3jie", "yào5", "MĀO1", "hǎor3", "hǎo3r")
   expect to_marks(word) == Conversion { text: word, unreadable: [word] }

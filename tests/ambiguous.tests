@@ -18,6 +18,15 @@ test "u: is still ü if it has a tone number, or is in the last syllable" {
   expect to_marks("nu:0men yu:2rgan1 yu:r2gan1") == unreported("nümen yúrgān yúrgān")
 }
 
+test "a colon after a finished ü and a 5 makes the whole word unreadable" {
+  expect_refused("nv5:ni3")
+}
+
+test "a colon that ends a word, or a full-width one before an a, leaves a plain u" {
+  expect to_marks("gui1nu: lu：an2") == unreported("guīnu: lu：án")
+  expect to_numbers("gui1nu: lu：an2", neutral: :five) == unreported("gui1nu5: lu5：an2")
+}
+
 // The syllable that "{first}:{second}" spells if its colon is part of a ü, as in "qu:an".
 fn joined_by_colon(first: Str, second: Str) -> Text? {
   joined = match first {
@@ -141,6 +150,8 @@ test "the suffix -r doesn't change whether an e is read as a syllable of its own
     }
   }
 }
+
+test "an interjection with a number can't start a longer word" { expect_refused("m2sha2") }
 
 // These are the limits that README.md lists, each with what it says to type instead.
 test "typing that could mean two things is read one way, and the other can be typed too" {

@@ -71,6 +71,10 @@ test "an interjection joins neither neighbor, since it wouldn't read back" {
     == Conversion { text: "hao3'a1 {interjection} shen2me5", unreadable: [] }
 }
 
+test "an interjection that starts a headword keeps its space" {
+  expect joined("m2 sha2") == "ḿ shá"
+}
+
 test "a lone r5 or r0 becomes the suffix of the syllable before it" {
   expect joined("yi1 hui4 r5") == "yīhuìr"
   expect joined("ge1 men5 r5") == "gēmenr"

@@ -38,6 +38,11 @@ test "the pinyin alone decides which tones change, and readings aren't checked" 
   expect outline("猫", "gou3") == "猫=gǒu(3)"
 }
 
+test "the pinyin alone decides how a word divides" {
+  expect outline("晚安", "wǎnān") == "晚=wǎ(3) 安=nān(1)"
+  expect outline("晚安", "wan3an1") == "晚=wǎn(3) 安=ān(1)"
+}
+
 test "a syllable with the suffix -r takes a 儿 or 兒 that comes straight after its character" {
   expect outline("我女儿在哪儿？", "Wo3 nv3er2 zai4 na3r5", tones: :spoken)
     == "我=Wó(2, written 3) 女=nǚ(3) 儿=ér(2) 在=zài(4) 哪儿=nǎr(3) [？]"
@@ -94,6 +99,16 @@ test "only whole words repeat a Latin word" {
   expect mismatch("A型", "Axing2") == ("A", "A")
   expect mismatch("T恤", "Txu4") == ("T", "Txu4")
   expect mismatch("O.K.", "OK") == ("O", "OK")
+}
+
+test "punctuation may split a number in the pinyin, but not in the characters" {
+  expect outline("35米", "3.5 mi3") == "[35] 米=mǐ(3)"
+  expect mismatch("3.5米", "35 mi3") == ("3", "35")
+}
+
+test "a Latin word among the characters ends where it would in the pinyin" {
+  expect outline("menu：3号", "menu：3 hao4") == "[menu：3] 号=hào(4)"
+  expect mismatch("menu：3号", "menu 3 hao4") == ("menu：3", "me")
 }
 
 test "a word that's only partly repeated is a mismatch where it starts" {

@@ -2,6 +2,7 @@
 // the pauses alone, so it can't depend on how the syllables are typed.
 
 import pinyin { to_marks, to_numbers }
+import ./cards { unreported }
 
 table Suffix | before_number: Str | after_number: Str {
   absent     | ""                 | ""
@@ -41,6 +42,14 @@ test "the tones that are heard don't depend on how the suffix -r is typed" {
       expect spoken_tones(to_marks(phrase).text) == [heard, next]
     }
   }
+}
+
+test "a lone R is taken for a suffix, even where it's a letter" {
+  expect to_marks("mai3 R yu3yan2", :spoken) == unreported("mái R yǔyán")
+}
+
+test "the tone changes of 不 and 一 aren't shown" {
+  expect to_marks("bu4 shi4 yi1 ge4", :spoken) == unreported("bù shì yī gè")
 }
 
 test "nothing but a suffix is passed over between two third tones" {
