@@ -1,9 +1,10 @@
 // A colon that was punctuation after a typed word is still punctuation after its new spelling.
 
 import ../accents { decomposed }
-import ../division { is_division, is_read_at, spells }
+import ../division { is_division, is_read_at }
 import ../inventory { has_clear_edges, lower, shape_of_legal }
 import ../syllable { Syllable, is_vowel }
+import ../syllable_reader { spells }
 import ../typing { TypedLetter, ends_like_u, ends_with_u, letters_of, may_precede_umlaut, typed_by }
 
 pub spec fn ends_in_neutral_u(syllables: [Syllable]) -> Bool {

@@ -2,11 +2,12 @@
 // The round trip would hold even if reading dropped a tone each time, but these lists would differ.
 
 import ../accents { decomposed, decomposed_join }
-import ../division { is_division, spells }
+import ../division { is_division }
 import ../joining { is_joined_word }
 import ../pieces { Piece, is_kind_of, written_piece }
 import ../sandhi { only_raises_thirds }
 import ../syllable { Style, Syllable, Tone, digit_of }
+import ../syllable_reader { spells }
 import ../typing { TypedLetter, letters_of, typed_by }
 import ./texts { is_sound }
 import ./words

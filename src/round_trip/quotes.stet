@@ -1,8 +1,9 @@
 // A ‘ or a ： that was punctuation before a typed word still is before its new spelling.
 
 import ../accents { decomposed, parts_of }
-import ../division { is_division, spells }
+import ../division { is_division }
 import ../syllable { Syllable }
+import ../syllable_reader { spells }
 import ../typing { TypedLetter, letters_of, typed_by }
 
 // All that those two can see of the letter after them.

@@ -1,9 +1,10 @@
 // A word of legal syllables, written in either style, reads back as the same syllables and tones.
 
-import ../division { divide, has_suffixed_e, has_sure_boundaries, missing_at, spells }
+import ../division { divide, has_suffixed_e, has_sure_boundaries, missing_at }
 import ../inventory { is_legal, is_standard, lower }
 import ../pieces { Kind, Piece, is_kind_of, is_letter_or_digit, is_word }
 import ../syllable { Style, Syllable, mark_position, starts_with_a_e_or_o, written, written_word }
+import ../syllable_reader { spells }
 import ../typing { TypedLetter, letters_of }
 import ./boundaries { clear_division_is_chosen, is_clear_division }
 import ./letters as spelling { are_writable, is_one_word, shown, shown_join, shown_letter }
