@@ -2,7 +2,8 @@
 
 import unicode
 import ./accents { decompose, decomposed, is_accent, is_latin_letter, parts_of }
-import ./division { is_best_division, is_readable }
+import ./division { is_best_division }
+import ./doubts { is_readable }
 import ./syllable { Style, Syllable, needs_apostrophe, spell_word, written_word }
 import ./typing { ends_like_u, letters_of }
 
@@ -55,8 +56,8 @@ fn classify(typed: [Char]) -> Kind {
   if not typed.any(is_latin_letter) { return :other }
   letters = typing.read_letters(typed) else return :unreadable
   syllables = division.divide(letters) else return :unreadable
-  if division.has_e_with_suffix(syllables, letters) { return :unreadable }
-  if division.has_doubtful_boundary(syllables, letters) { return :unreadable }
+  if doubts.has_e_with_suffix(syllables, letters) { return :unreadable }
+  if doubts.has_doubtful_boundary(syllables, letters) { return :unreadable }
   :pinyin(syllables)
 }
 

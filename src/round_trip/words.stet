@@ -1,6 +1,7 @@
 // A word of legal syllables, written in either style, reads back as the same syllables and tones.
 
-import ../division { divide, has_suffixed_e, has_sure_boundaries, missing_at }
+import ../division { divide, missing_at }
+import ../doubts { has_suffixed_e, has_sure_boundaries }
 import ../inventory { is_legal, is_standard, lower }
 import ../pieces { Kind, Piece, is_kind_of, is_letter_or_digit, is_word }
 import ../syllable { Style, Syllable, mark_position, starts_with_a_e_or_o, written, written_word }
