@@ -56,8 +56,7 @@ fn classify(typed: [Char]) -> Kind {
   if not typed.any(is_latin_letter) { return :other }
   letters = typing.read_letters(typed) else return :unreadable
   syllables = division.divide(letters) else return :unreadable
-  if doubts.has_e_with_suffix(syllables, letters) { return :unreadable }
-  if doubts.has_doubtful_boundary(syllables, letters) { return :unreadable }
+  if doubts.is_doubtful(syllables, letters) { return :unreadable }
   :pinyin(syllables)
 }
 

@@ -62,7 +62,7 @@ fn with_standard_umlaut(take letters: List<Char>) -> List<Char> {
 }
 
 // The suffix -r may be typed after the tone number, so "na3r" and "na3r5" both mean "nar3".
-fn has_r_after_number(typed: [TypedLetter]) -> Bool {
+pub fn has_r_after_number(typed: [TypedLetter]) -> Bool {
   claim result == (stem_size(typed) < typed.size)
 
   [.., stem_end, suffix] = typed else return false

@@ -1,7 +1,7 @@
 // A word of legal syllables, written in either style, reads back as the same syllables and tones.
 
 import ../division { divide, missing_at }
-import ../doubts { has_suffixed_e, has_sure_boundaries }
+import ../doubts { counts_as_doubtful }
 import ../inventory { is_legal, is_standard, lower }
 import ../pieces { Kind, Piece, is_kind_of, is_letter_or_digit, is_word }
 import ../syllable { Style, Syllable, mark_position, starts_with_a_e_or_o, written, written_word }
@@ -43,8 +43,7 @@ pub proof fn word_is_written(syllables: [Syllable], style: Style) {
   claim is_one_word(chars) and is_word(chars)
   claim letters_of(chars) == some(typed_word(syllables, style))
   claim is_clear_division(syllables, typed_word(syllables, style), 0)
-  claim not has_suffixed_e(syllables, typed_word(syllables, style), 0)
-  claim has_sure_boundaries(syllables, typed_word(syllables, style), 0)
+  claim not counts_as_doubtful(syllables, typed_word(syllables, style), 0)
 
   typed_word_is_clear(syllables, style, typed_word(syllables, style), 0, syllables.size == 1)
   typed_word_is_shown(syllables, style)
@@ -183,7 +182,7 @@ proof fn typed_word_is_clear(
   require if is_whole_word and not syllables.is_empty() { start == 0 and syllables.size == 1 }
   decreases syllables.size
   claim is_clear_division(syllables, word, start)
-  claim not has_suffixed_e(syllables, word, start) and has_sure_boundaries(syllables, word, start)
+  claim not counts_as_doubtful(syllables, word, start)
 
   if syllables.first() is some(first) {
     has_apostrophe = starts_with_a_e_or_o(syllables[1..])
