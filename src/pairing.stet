@@ -19,7 +19,8 @@ pub fn list_segments(characters: [Char], take tokens: List<Token>) -> List<Segme
   claim if succeeds { are_segments_of(result, characters) }
   claim if succeeds { uses_every_token(result, characters, needed(tokens)) }
 
-  tokens.retain(token => not is_passed_over(token))
+  // Only gaps are passed over, and not numbers, which could stand for any count of syllables.
+  tokens.retain(token => token is not :gap(_))
 
   links = list_links(characters, tokens)
   var segments = List<Segment>()
@@ -32,9 +33,6 @@ pub fn list_segments(characters: [Char], take tokens: List<Token>) -> List<Segme
 
   segments
 }
-
-// A number is other text too, but it could stand for any count of syllables.
-fn is_passed_over(token: Token) -> Bool { token.part is :other(_) and token.typed.is_empty() }
 
 // Each run of characters with no syllable is one segment.
 fn add_segment(edit all: List<Segment>, take next: Segment) {
@@ -62,7 +60,7 @@ fn Link.segment(self) -> Segment {
 
 // A Latin word has none, even if its tokens are syllables.
 fn Link.syllable(self) -> ShownSyllable? {
-  if is_han(try @characters.first()) { (try @tokens.first()).part.as_syllable() } else { none }
+  if is_han(try @characters.first()) { (try @tokens.first()).as_syllable()?.shown } else { none }
 }
 
 fn list_links(characters: [Char], tokens: [Token]) -> List<Link> fails Mismatch {
@@ -86,7 +84,7 @@ fn list_links(characters: [Char], tokens: [Token]) -> List<Link> fails Mismatch 
 fn mismatch(characters: [Char], tokens: [Token]) -> Mismatch {
   Mismatch {
     characters: if characters.is_empty() { none } else { Text.from_chars(first_item(characters)) },
-    pinyin: tokens.first().map(token => "{token.part.text()}"),
+    pinyin: tokens.first().map(token => "{(copy token).part().text()}"),
   }
 }
 
@@ -111,10 +109,10 @@ fn first_link(characters: [Char], tokens: [Token]) -> Link? {
 fn taken_by(token: Token, characters: [Char]) -> [Char]? {
   require not characters.is_empty()
 
-  if token.part is not :syllable(_) { return none }
+  syllable = try token.as_syllable()
   own = first_item(characters)
   rest = characters[own.size..]
-  match token.suffix {
+  match syllable.suffix {
     :alone if not starts_with_er(own) => none
     :attached if starts_with_er(rest) => characters[..own.size + first_item(rest).size]
     else => own
@@ -126,19 +124,20 @@ fn starts_with_er(characters: [Char]) -> Bool { characters is ['儿' | '兒', ..
 // Returns how many tokens repeat a Latin word or a number, as whole words or numbers of their own.
 fn repeat_size(word: [Char], tokens: [Token]) -> Int? {
   claim if result is some(size) {
-    0 <= size <= tokens.size and tokens[..size].flat_map(token => token.typed) == word
+    0 <= size <= tokens.size and words_started(tokens[..size]) == word
   }
 
-  if (try tokens.first()).typed.is_empty() { return none }  // This is the middle of a word.
+  if (try tokens.first()) is :later_syllable(_) { return none }
 
   var spelled = 0
   for at, token in tokens {
-    invariant 0 <= spelled <= word.size
-      and tokens[..at].flat_map(each => each.typed) == word[..spelled]
+    invariant 0 <= spelled <= word.size and words_started(tokens[..at]) == word[..spelled]
 
-    if spelled == word.size and not token.typed.is_empty() { return at }
-    if word[spelled..].first_items(token.typed.size) != token.typed { return none }
-    spelled += token.typed.size
+    // A word's later syllables are used up along with its first.
+    typed = token.word_started() else continue
+    if spelled == word.size { return at }
+    if word[spelled..].first_items(typed.size) != typed { return none }
+    spelled += typed.size
   }
 
   if spelled == word.size { tokens.size } else { none }
@@ -209,7 +208,7 @@ pub spec fn needed(tokens: [Token]) -> [Token] {
 
   proof passing_over_loses_nothing(tokens)
 
-  tokens.filter(token => not is_passed_over(token))
+  tokens.filter(token => token is not :gap(_))
 }
 
 spec fn are_links_of(links: [Link], characters: [Char], tokens: [Token]) -> Bool {
@@ -220,13 +219,20 @@ spec fn are_links_of(links: [Link], characters: [Char], tokens: [Token]) -> Bool
 
 spec fn is_right(link: Link) -> Bool {
   first = link.characters.first() else return false
-  if unicode.script(first) is :han { return link.tokens is [token] and token.part is :syllable(_) }
+  if unicode.script(first) is :han {
+    return link.tokens is [token] and token is :first_syllable(_, _) | :later_syllable(_)
+  }
+
   has_no_han(link.characters)
     and if starts_word(link.characters) {
-      link.tokens.flat_map(token => token.typed) == link.characters
+      words_started(link.tokens) == link.characters
     } else {
       link.tokens.is_empty()
     }
+}
+
+spec fn words_started(tokens: [Token]) -> [Char] {
+  tokens.flat_map(token => token.word_started() else [])
 }
 
 // The segments that have a syllable are the links that have a Han character.

@@ -24,17 +24,44 @@ pub fn Part.as_syllable(self) -> ShownSyllable? {
   if self is :syllable(shown) { shown } else { none }
 }
 
-// A part, before runs of other text are joined, with what a pairing needs to know of it.
-pub data Token {
-  part: Part,
+// A part, before runs of other text are merged, with what a pairing needs to know of it.
+pub type Token =
+  | first_syllable(PairableSyllable, Typed)
+  | later_syllable(PairableSyllable)
+  | unreadable(Text, Typed)
+  | number(Text, Typed)
+  | gap(Text)  // This is spaces, punctuation, other scripts, or the apostrophe inside a word.
 
-  // The whole word or number that starts here, as it was typed. It's empty if none does.
-  typed: List<Char> = [],
-  suffix: Suffix = :absent,
-}
+// The whole word or number that a token starts, as it was typed.
+pub type Typed = List<Char>
+
+pub data PairableSyllable { shown: ShownSyllable, suffix: Suffix }
 
 // The suffix -r is attached in "nǎr", and is a syllable that stands alone in "nǎ r".
 pub type Suffix = absent | attached | alone
+
+pub fn Token.part(take self) -> Part {
+  match take self {
+    :first_syllable(each, _) | :later_syllable(each) => :syllable(each.shown)
+    :unreadable(text, _) => :unreadable(text)
+    :number(text, _) | :gap(text) => :other(text)
+  }
+}
+
+pub fn Token.as_syllable(self) -> read PairableSyllable? {
+  match self {
+    :first_syllable(each, _) | :later_syllable(each) => each
+    :unreadable(_, _) | :number(_, _) | :gap(_) => none
+  }
+}
+
+// Returns the whole word or number that starts with this token, as it was typed.
+pub fn Token.word_started(self) -> [Char]? {
+  match self {
+    :first_syllable(_, typed) | :unreadable(_, typed) | :number(_, typed) => typed
+    :later_syllable(_) | :gap(_) => none
+  }
+}
 
 // `given` is what a text was read as, and `shown` is the same with any spoken tones.
 pub fn list_tokens(given: [Piece], shown: [Piece], style: Style) -> List<Token> {
@@ -44,10 +71,13 @@ pub fn list_tokens(given: [Piece], shown: [Piece], style: Style) -> List<Token> 
   claim are_parts_of(parts_in(result), given, shown, style)
 
   var all = List<Token>()
+  all.reserve(given.size)
   for at, piece in given {
     invariant are_parts_of(parts_in(all), given[..at], shown[..at], style)
 
-    all.append(piece_tokens(piece, shown[at], style))
+    more = piece_tokens(piece, shown[at], style)
+    proof one_more_piece(all, more, given, shown, at, style)
+    all.append(more)
   }
 
   all
@@ -60,7 +90,7 @@ pub fn list_parts(take tokens: List<Token>) -> List<Part> {
   for at, token in take tokens {
     invariant joins_runs(all, parts_in((old tokens)[..at]))
 
-    add_part(edit all, token.part)
+    add_part(edit all, token.part())
   }
 
   all
@@ -84,10 +114,11 @@ fn piece_tokens(given: Piece, shown: Piece, style: Style) -> List<Token> {
   typed = given.typed
   match given.kind {
     :other => {
+      text = Text.from_chars(typed)
       is_number = typed.first() is some(first) and is_letter_or_digit(first)
-      [Token { part: :other(Text.from_chars(typed)), typed: if is_number { typed } else { [] } }]
+      [if is_number { :number(text, typed) } else { :gap(text) }]
     }
-    :unreadable => [Token { part: :unreadable(Text.from_chars(typed)), typed }]
+    :unreadable => [:unreadable(Text.from_chars(typed), typed)]
     :pinyin(syllables) => {
       :pinyin(changed) = shown.kind else never
       word_tokens(typed, syllables, changed, style)
@@ -107,15 +138,14 @@ fn word_tokens(typed: [Char], given: [Syllable], shown: [Syllable], style: Style
     invariant unreadable_in(parts_in(all)).is_empty() and has_no_empty_part(parts_in(all))
     invariant shows(syllables_in(parts_in(all)), given[..at], shown[..at], style)
 
-    all.push(Token {
-      part: :syllable(show(given[at], each, style)),
-      typed: if at == 0 { typed } else { [] },
+    pairable = PairableSyllable {
+      shown: show(given[at], each, style),
       suffix: suffix_of(each.letters),
-    })
-
-    if shown.get(at + 1) is some(next) and needs_apostrophe(next.letters[0]) {
-      all.push(Token { part: :other("'") })
     }
+
+    all.push(if at == 0 { :first_syllable(pairable, typed) } else { :later_syllable(pairable) })
+
+    if shown.get(at + 1) is some(next) and needs_apostrophe(next.letters[0]) { all.push(:gap("'")) }
   }
 
   all
@@ -181,7 +211,7 @@ spec fn has_no_empty_part(parts: [Part]) -> Bool {
   every part in parts { not part.text().is_empty() }
 }
 
-pub spec fn parts_in(tokens: [Token]) -> [Part] { tokens.map(token => token.part) }
+pub spec fn parts_in(tokens: [Token]) -> [Part] { tokens.map(token => token.part()) }
 
 pub spec fn joined(parts: [Part]) -> [Char] { parts.flat_map(part => part.text().char_list()) }
 
@@ -195,4 +225,25 @@ pub spec fn syllables_in(parts: [Part]) -> [ShownSyllable] {
 
 spec fn syllables_of(all: [Piece]) -> [Syllable] {
   all.flat_map(piece => if piece.kind is :pinyin(syllables) { syllables } else { [] })
+}
+
+// `list_tokens` can be proved without this, but only by a long search.
+proof fn one_more_piece(
+  all: [Token],
+  more: [Token],
+  given: [Piece],
+  shown: [Piece],
+  at: Int,
+  style: Style,
+) {
+  require 0 <= at < given.size, shown.size == given.size
+  require are_parts_of(parts_in(all), given[..at], shown[..at], style)
+  require are_parts_of(parts_in(more), [given[at]], [shown[at]], style)
+  claim are_parts_of(parts_in(all + more), given[..at + 1], shown[..at + 1], style)
+
+  prove parts_in(all + more) == parts_in(all) + parts_in(more)
+  prove syllables_in(parts_in(all + more))
+    == syllables_in(parts_in(all)) + syllables_in(parts_in(more))
+  prove syllables_of(given[..at + 1]) == syllables_of(given[..at]) + syllables_of([given[at]])
+  prove syllables_of(shown[..at + 1]) == syllables_of(shown[..at]) + syllables_of([shown[at]])
 }

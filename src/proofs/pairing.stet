@@ -3,7 +3,7 @@
 part of pairing
 
 proof fn passing_over_loses_nothing(tokens: [Token]) {
-  spec kept = tokens.filter(token => not is_passed_over(token))
+  spec kept = tokens.filter(token => token is not :gap(_))
   claim syllables_in(parts_in(kept)) == syllables_in(parts_in(tokens))
   claim unreadable_in(parts_in(kept)) == unreadable_in(parts_in(tokens))
 
