@@ -77,33 +77,42 @@ pub fn piece_size(text: [Char]) -> Int {
   text.size
 }
 
-// Whether a character belongs to the word before it. At the end of a word, an apostrophe or a colon
-// is punctuation.
+// Whether a character belongs to the word before it.
 fn is_in_word(text: [Char], at: Int) -> Bool {
   require 0 <= at < text.size
 
   char = text[at]
   if is_letter_or_digit(char) or is_accent(char) or is_tone_sign(char) { return true }
-  if not (at + 1 < text.size and is_letter_or_digit(text[at + 1])) { return false }
 
-  // Where no apostrophe could be needed, this is an opening quote, as in "shuo1‘ni3hao3’".
-  if char == '‘' { return needs_apostrophe(decompose([text[at + 1]])[0]) }
-
-  // People type no space after a full-width colon, so it's suspect only as in "nu：3" or "lu：e4".
-  is_colon = char == ':' or (char == '：' and is_digit_or_e(text[at + 1]))
-  typing.is_apostrophe(char) or (is_colon and typing.takes_colon(text[..at]))
+  // Anything else can only be in the middle of a word.
+  next = text.get(at + 1) else return false
+  proof no_digit_is_a_letter(next)
+  is_letter_or_digit(next)
+    and (may_be_apostrophe(char, next) or may_be_umlaut_colon(text[..at], char, next))
 }
 
-// This is asked only of a letter or a digit.
-fn is_digit_or_e(char: Char) -> Bool {
-  not is_latin_letter(char) or decompose([char])[0] is 'e' | 'E'
+// Where no apostrophe could be needed, a ‘ is an opening quote, as in "shuo1‘ni3hao3’".
+fn may_be_apostrophe(char: Char, next: Char) -> Bool {
+  if char == '‘' { needs_apostrophe(without_accents(next)) } else { typing.is_apostrophe(char) }
 }
+
+// Whether a character could be the colon of a ü that's typed as "u:". People type no space after a
+// full-width colon, so that's suspect only as in "nu：3" or "lu：e4".
+fn may_be_umlaut_colon(before: [Char], char: Char, next: Char) -> Bool {
+  match char {
+    ':' => typing.takes_colon(before)
+    '：' => (is_digit(next) or without_accents(next) is 'e' | 'E') and typing.takes_colon(before)
+    else => false
+  }
+}
+
+fn without_accents(char: Char) -> Char { decompose([char])[0] }
 
 // This takes in more than pinyin uses, so that "mañana" is one unreadable word, and not the two
 // readable ones on either side of its ñ.
-pub fn is_letter_or_digit(char: Char) -> Bool {
-  is_latin_letter(char) or unicode.is_digit(char) or is_raised_or_lowered_digit(char)
-}
+pub fn is_letter_or_digit(char: Char) -> Bool { is_latin_letter(char) or is_digit(char) }
+
+fn is_digit(char: Char) -> Bool { unicode.is_digit(char) or is_raised_or_lowered_digit(char) }
 
 // These may be tones, footnotes or Wade–Giles, so a word that has one is reported. Circled digits
 // are left as punctuation, since dictionaries number senses with them.
@@ -151,15 +160,23 @@ pub spec fn piece_end(text: [Char], at: Int) -> Int {
 pub spec fn continues_piece(text: [Char], at: Int) -> Bool {
   require 0 <= at < text.size
 
-  if not starts_word(text) { return not is_letter_or_digit(text[at]) }
-  is_letter_or_digit(text[at]) or match text[at] {
-    '\u{300}'..='\u{36f}' | '\u{2c7}' | '\u{2c9}'..='\u{2cb}' | '\u{2e5}'..='\u{2e9}' => true
+  char = text[at]
+  if not starts_word(text) { return not is_letter_or_digit(char) }
+  is_letter_or_digit(char) or counts_as_accent(char) or counts_as_tone_sign(char) or match char {
     '\'' | '’' | 'ʼ' => starts_word(text[at + 1..])
     '‘' => starts_word(text[at + 1..]) and starts_like_a_e_or_o(text[at + 1..])
     ':' => starts_word(text[at + 1..]) and ends_like_u(decomposed(text[..at]))
     '：' => starts_like_digit_or_e(text[at + 1..]) and ends_like_u(decomposed(text[..at]))
     else => false
   }
+}
+
+// This is Unicode's block of Combining Diacritical Marks.
+pub spec fn counts_as_accent(char: Char) -> Bool { char is '\u{300}'..='\u{36f}' }
+
+// These are Zhuyin's sign for the third tone, those for its other three, and the IPA's ˥ to ˩.
+pub spec fn counts_as_tone_sign(char: Char) -> Bool {
+  char is '\u{2c7}' | '\u{2c9}'..='\u{2cb}' | '\u{2e5}'..='\u{2e9}'
 }
 
 pub spec fn starts_word(text: [Char]) -> Bool {
@@ -201,4 +218,14 @@ pub spec fn written_piece(piece: Piece, style: Style) -> [Char] {
     :pinyin(syllables) => written_word(syllables, style)
     :unreadable | :other => piece.typed
   }
+}
+
+spec fn is_digit_and_letter(char: Char) -> Bool { is_digit(char) and is_latin_letter(char) }
+
+proof fn no_digit_is_a_letter(char: Char) {
+  claim not is_digit_and_letter(char)
+
+  // All of Unicode's digits are in these two planes, and the prover can try only one at a time.
+  prove every each in '\u{0}'..='\u{ffff}' { not is_digit_and_letter(each) }
+  prove every each in '\u{10000}'..='\u{1ffff}' { not is_digit_and_letter(each) }
 }

@@ -21,10 +21,11 @@ proof fn word_has_no_han(text: [Char]) {
   prove every char in text[..end] { not is_han(char) } by { han_is_in_no_word(char) }
 }
 
+// These are all the characters that `continues_piece` can let into a word.
 proof fn han_is_in_no_word(char: Char) {
   claim if is_letter_or_digit(char) { not is_han(char) }
-  claim if char is '\u{300}'..='\u{36f}' | '\'' | '’' | 'ʼ' | '‘' | ':' | '：' { not is_han(char) }
-  claim if char is '\u{2c7}'..='\u{2e9}' { not is_han(char) }
+  claim if pieces.counts_as_accent(char) or pieces.counts_as_tone_sign(char) { not is_han(char) }
+  claim if char is '\'' | '’' | 'ʼ' | '‘' | ':' | '：' { not is_han(char) }
 
   no_digit_is_han(char)
 }
