@@ -145,8 +145,7 @@ pub proof fn round_trip(text: Str, neutral: NeutralTone) {
   converts_alike(text, :numbers(neutral), :marks, :joined)
 }
 
-// Joined together, the parts are the converted text, and the unreadable ones are the words
-// reported.
+// End to end, the parts are the converted text, and the unreadable ones are the words reported.
 pub proof fn parts_are_the_conversion(text: Str, tones: Tones, neutral: NeutralTone) {
   claim every spacing: Spacing {
     make_up(to_parts(text, :marks, tones, spacing), to_marks(text, tones, spacing))
@@ -280,7 +279,7 @@ spec fn reports_unreadable_words(conversion: Conversion, text: Str) -> Bool {
 }
 
 spec fn make_up(all: [Part], conversion: Conversion) -> Bool {
-  parts.joined(all) == conversion.text.char_list()
+  parts.text_of(all) == conversion.text.char_list()
     and parts.unreadable_in(all) == conversion.unreadable.map(word => word.char_list())
 }
 

@@ -36,7 +36,7 @@ pub fn list_segments(characters: [Char], take tokens: List<Token>) -> List<Segme
 
 // Each run of characters with no syllable is one segment.
 fn add_segment(edit all: List<Segment>, take next: Segment) {
-  claim joined(all) == joined(old all) + next.characters.char_list()
+  claim characters_of(all) == characters_of(old all) + next.characters.char_list()
   claim with_syllables(all) == with_syllables(old all + [next])
   claim if has_whole_runs(old all) { has_whole_runs(all) }
   claim if (old all).all(each => is_sound(each)) and is_sound(next) {
@@ -169,12 +169,12 @@ fn is_variation_selector(char: Char) -> Bool {
 // The claims above are written in terms of these definitions.
 
 pub spec fn are_segments_of(segments: [Segment], characters: [Char]) -> Bool {
-  joined(segments) == characters
+  characters_of(segments) == characters
     and has_whole_runs(segments)
     and segments.all(each => is_sound(each))
 }
 
-spec fn joined(segments: [Segment]) -> [Char] {
+spec fn characters_of(segments: [Segment]) -> [Char] {
   segments.flat_map(segment => segment.characters.char_list())
 }
 

@@ -84,11 +84,11 @@ pub fn list_tokens(given: [Piece], shown: [Piece], style: Style) -> List<Token> 
 }
 
 pub fn list_parts(take tokens: List<Token>) -> List<Part> {
-  claim joins_runs(result, parts_in(tokens))
+  claim merges_other_text(result, parts_in(tokens))
 
   var all = List<Part>()
   for at, token in take tokens {
-    invariant joins_runs(all, parts_in((old tokens)[..at]))
+    invariant merges_other_text(all, parts_in((old tokens)[..at]))
 
     add_part(edit all, token.part())
   }
@@ -98,7 +98,7 @@ pub fn list_parts(take tokens: List<Token>) -> List<Part> {
 
 // Each run of other text is one part.
 fn add_part(edit all: List<Part>, take next: Part) {
-  claim if has_whole_runs(old all) { joins_runs(all, old all + [next]) }
+  claim if has_whole_runs(old all) { merges_other_text(all, old all + [next]) }
 
   if next is :other(more) and edit all.last() is some(:other(run)) {
     run.add(more)
@@ -128,13 +128,14 @@ fn piece_tokens(given: Piece, shown: Piece, style: Style) -> List<Token> {
 
 fn word_tokens(typed: [Char], given: [Syllable], shown: [Syllable], style: Style) -> List<Token> {
   require shown.size == given.size
-  claim joined(parts_in(result)) == written_word(shown, style)
+  claim text_of(parts_in(result)) == written_word(shown, style)
   claim unreadable_in(parts_in(result)).is_empty() and has_no_empty_part(parts_in(result))
   claim shows(syllables_in(parts_in(result)), given, shown, style)
 
   var all = List<Token>()
   for at, each in shown {
-    invariant joined(parts_in(all)) + written_word(shown[at..], style) == written_word(shown, style)
+    invariant text_of(parts_in(all)) + written_word(shown[at..], style)
+      == written_word(shown, style)
     invariant unreadable_in(parts_in(all)).is_empty() and has_no_empty_part(parts_in(all))
     invariant shows(syllables_in(parts_in(all)), given[..at], shown[..at], style)
 
@@ -180,7 +181,7 @@ table number_of(tone: Tone) -> ToneNumber {
 // The claims above are written in terms of these definitions.
 
 pub spec fn are_parts_of(parts: [Part], given: [Piece], shown: [Piece], style: Style) -> Bool {
-  joined(parts) == shown.flat_map(piece => written_piece(piece, style))
+  text_of(parts) == shown.flat_map(piece => written_piece(piece, style))
     and unreadable_in(parts)
       == shown.filter(piece => piece.kind is :unreadable).map(piece => piece.typed)
     and shows(syllables_in(parts), syllables_of(given), syllables_of(shown), style)
@@ -195,9 +196,9 @@ spec fn shows(listed: [ShownSyllable], given: [Syllable], shown: [Syllable], sty
       == given.map(each => Int(digit_of(each.tone)))
 }
 
-spec fn joins_runs(after: [Part], before: [Part]) -> Bool {
+spec fn merges_other_text(after: [Part], before: [Part]) -> Bool {
   has_whole_runs(after)
-    and joined(after) == joined(before)
+    and text_of(after) == text_of(before)
     and unreadable_in(after) == unreadable_in(before)
     and syllables_in(after) == syllables_in(before)
     and if has_no_empty_part(before) { has_no_empty_part(after) }
@@ -213,7 +214,7 @@ spec fn has_no_empty_part(parts: [Part]) -> Bool {
 
 pub spec fn parts_in(tokens: [Token]) -> [Part] { tokens.map(token => token.part()) }
 
-pub spec fn joined(parts: [Part]) -> [Char] { parts.flat_map(part => part.text().char_list()) }
+pub spec fn text_of(parts: [Part]) -> [Char] { parts.flat_map(part => part.text().char_list()) }
 
 pub spec fn unreadable_in(parts: [Part]) -> [[Char]] {
   parts.filter(part => part is :unreadable(_)).map(part => part.text().char_list())

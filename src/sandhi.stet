@@ -63,18 +63,18 @@ pub spec fn is_spoken_piece(piece: Piece, original: [Piece], at: Int) -> Bool {
 spec fn next_tone_heard(all: [Piece], at: Int) -> Tone? {
   require 0 <= at
 
-  has_suffix = joined_word(all, at) is [head, ..] and head.letters is ['r' | 'R']
-  joined_word(all, if has_suffix { at + 2 } else { at }).first()?.tone
+  has_suffix = next_word_without_pause(all, at) is [head, ..] and head.letters is ['r' | 'R']
+  next_word_without_pause(all, if has_suffix { at + 2 } else { at }).first()?.tone
 }
 
 // The syllables of the next word, if there's only a hyphen before it, or only spaces.
-spec fn joined_word(all: [Piece], at: Int) -> [Syllable] {
+spec fn next_word_without_pause(all: [Piece], at: Int) -> [Syllable] {
   require 0 <= at
 
   if at + 2 >= all.size { return [] }
   gap = all[at + 1].typed
-  is_joined = gap == ['-'] or every char in gap { unicode.category(char) is :space_separator }
-  if is_joined and all[at + 2].kind is :pinyin(syllables) { syllables } else { [] }
+  has_no_pause = gap == ['-'] or every char in gap { unicode.category(char) is :space_separator }
+  if has_no_pause and all[at + 2].kind is :pinyin(syllables) { syllables } else { [] }
 }
 
 spec fn is_spoken_form(spoken: [Syllable], written: [Syllable], following: Tone?) -> Bool {
