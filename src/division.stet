@@ -26,7 +26,7 @@ pub fn divide(word: [TypedLetter]) -> List<Syllable>? {
   for start in reverse 0..word.size {
     // Every later position already has its best plan.
     invariant plans.size == word.size
-      and every at in start..word.size { is_right(plans[at], word, at, plans) }
+      and every at in start..word.size { is_best_plan(plans[at], word, at, plans) }
 
     plans[start] = best_plan(word, start, plans)
   }
@@ -49,8 +49,8 @@ pub fn divide(word: [TypedLetter]) -> List<Syllable>? {
 // Extends the plans for the later positions by one syllable.
 fn best_plan(word: [TypedLetter], start: Int, plans: [Plan?]) -> Plan? {
   require 0 <= start < word.size and plans.size == word.size
-  proved require every at in start + 1..word.size { is_right(plans[at], word, at, plans) }
-  claim is_right(result, word, start, plans)
+  proved require every at in start + 1..word.size { is_best_plan(plans[at], word, at, plans) }
+  claim is_best_plan(result, word, start, plans)
 
   var best: Plan? = none
   own_apostrophes = if lacks_apostrophe(word, start) { 1 } else { 0 }

@@ -39,9 +39,8 @@ fn add_segment(edit all: List<Segment>, take next: Segment) {
   claim characters_of(all) == characters_of(old all) + next.characters.char_list()
   claim with_syllables(all) == with_syllables(old all + [next])
   claim if has_whole_runs(old all) { has_whole_runs(all) }
-  claim if (old all).all(each => is_sound(each)) and is_sound(next) {
-    all.all(each => is_sound(each))
-  }
+  claim if has_no_empty_segment(old all + [next]) { has_no_empty_segment(all) }
+  claim if has_syllables_just_for_han(old all + [next]) { has_syllables_just_for_han(all) }
 
   if next.syllable is none and edit all.last() is some(last) and last.syllable is none {
     last.characters.add(next.characters)
@@ -51,7 +50,7 @@ fn add_segment(edit all: List<Segment>, take next: Segment) {
 }
 
 fn Link.segment(self) -> Segment {
-  claim if is_right(self) and not has_no_han(@characters) {
+  claim if has_needed_tokens(self) and not has_no_han(@characters) {
     result.syllable == syllables_in(parts_in(@tokens)).first()
   }
 
@@ -92,7 +91,9 @@ fn mismatch(characters: [Char], tokens: [Token]) -> Mismatch {
 fn first_link(characters: [Char], tokens: [Token]) -> Link? {
   require not characters.is_empty()
   claim if result is some(link) {
-    is_right(link) and link.characters.is_prefix_of(characters) and link.tokens.is_prefix_of(tokens)
+    has_needed_tokens(link)
+      and link.characters.is_prefix_of(characters)
+      and link.tokens.is_prefix_of(tokens)
   }
 
   item = first_item(characters)
@@ -171,7 +172,8 @@ fn is_variation_selector(char: Char) -> Bool {
 pub spec fn are_segments_of(segments: [Segment], characters: [Char]) -> Bool {
   characters_of(segments) == characters
     and has_whole_runs(segments)
-    and segments.all(each => is_sound(each))
+    and has_no_empty_segment(segments)
+    and has_syllables_just_for_han(segments)
 }
 
 spec fn characters_of(segments: [Segment]) -> [Char] {
@@ -184,10 +186,13 @@ spec fn has_whole_runs(segments: [Segment]) -> Bool {
   }
 }
 
-// A segment isn't empty, and has a syllable exactly when it has a Han character.
-spec fn is_sound(segment: Segment) -> Bool {
-  not segment.characters.is_empty()
-    and (segment.syllable is none) == has_no_han(segment.characters.char_list())
+spec fn has_no_empty_segment(segments: [Segment]) -> Bool {
+  segments.all(each => not each.characters.is_empty())
+}
+
+// A segment has a syllable exactly when it has a Han character.
+spec fn has_syllables_just_for_han(segments: [Segment]) -> Bool {
+  segments.all(each => (each.syllable is none) == has_no_han(each.characters.char_list()))
 }
 
 spec fn has_no_han(characters: [Char]) -> Bool {
@@ -214,10 +219,12 @@ pub spec fn needed(tokens: [Token]) -> [Token] {
 spec fn are_links_of(links: [Link], characters: [Char], tokens: [Token]) -> Bool {
   links.flat_map(link => link.characters) == characters
     and links.flat_map(link => link.tokens) == tokens
-    and every link in links { is_right(link) }
+    and every link in links { has_needed_tokens(link) }
 }
 
-spec fn is_right(link: Link) -> Bool {
+// A Han character needs one syllable, a Latin word or a number needs the tokens that repeat it, and
+// anything else needs none.
+spec fn has_needed_tokens(link: Link) -> Bool {
   first = link.characters.first() else return false
   if unicode.script(first) is :han {
     return link.tokens is [token] and token is :first_syllable(_, _) | :later_syllable(_)

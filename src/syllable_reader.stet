@@ -141,14 +141,14 @@ spec fn standard_spelling(letters: [Char]) -> [Char] {
 // Whether the tone is typed once, as a mark or a number, and no other is. A neutral tone needn't be
 // typed at all.
 spec fn has_only_tone(typed: [TypedLetter], tone: Tone) -> Bool {
-  (tone is :neutral and every each in typed { is_bare(each) }) or any at, each in typed {
+  (tone is :neutral and every each in typed { has_no_tone(each) }) or any at, each in typed {
     ((each.mark == some(tone) and each.number is none)
         or (each.number == some(tone) and each.mark is none))
-      and every other in 0..typed.size { other == at or is_bare(typed[other]) }
+      and every other in 0..typed.size { other == at or has_no_tone(typed[other]) }
   }
 }
 
-spec fn is_bare(typed: TypedLetter) -> Bool { typed.mark is none and typed.number is none }
+spec fn has_no_tone(typed: TypedLetter) -> Bool { typed.mark is none and typed.number is none }
 
 // Every letter is as it was typed, except that a u may gain or lose its dots.
 spec fn keeps_letters(syllable: Syllable, typed: [TypedLetter]) -> Bool {

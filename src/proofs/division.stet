@@ -25,7 +25,7 @@ spec fn cost_through(word: [TypedLetter], start: Int, end: Int, plans: [Plan?]) 
   (planned_cost(plans, end).0 + missing_at(word, start), planned_cost(plans, end).1 + 1)
 }
 
-spec fn is_right(plan: Plan?, word: [TypedLetter], start: Int, plans: [Plan?]) -> Bool {
+spec fn is_best_plan(plan: Plan?, word: [TypedLetter], start: Int, plans: [Plan?]) -> Bool {
   is_best_up_to(plan, word, start, plans, word.size)
 }
 
@@ -51,12 +51,12 @@ spec fn is_best_up_to(
     }
 }
 
-spec fn are_right(plans: [Plan?], word: [TypedLetter]) -> Bool {
-  plans.size == word.size and every at in 0..word.size { is_right(plans[at], word, at, plans) }
+spec fn are_best_plans(plans: [Plan?], word: [TypedLetter]) -> Bool {
+  plans.size == word.size and every at in 0..word.size { is_best_plan(plans[at], word, at, plans) }
 }
 
 proof fn plans_divide(plans: [Plan?], word: [TypedLetter], start: Int) {
-  require are_right(plans, word), reaches_end(plans, start)
+  require are_best_plans(plans, word), reaches_end(plans, start)
   decreases word.size - start
   claim is_division(planned(plans, start), word, start)
   claim cost_of(planned(plans, start), word, start) == planned_cost(plans, start)
@@ -67,7 +67,7 @@ proof fn plans_divide(plans: [Plan?], word: [TypedLetter], start: Int) {
 }
 
 proof fn plans_beat(other: [Syllable], plans: [Plan?], word: [TypedLetter], start: Int) {
-  require are_right(plans, word), is_division(other, word, start)
+  require are_best_plans(plans, word), is_division(other, word, start)
   decreases other.size
   claim reaches_end(plans, start)
   claim is_no_worse(planned_cost(plans, start), cost_of(other, word, start))
@@ -78,7 +78,7 @@ proof fn plans_beat(other: [Syllable], plans: [Plan?], word: [TypedLetter], star
 }
 
 proof fn plans_are_best(plans: [Plan?], word: [TypedLetter]) {
-  require are_right(plans, word), word.size <= 1 << 48
+  require are_best_plans(plans, word), word.size <= 1 << 48
   claim can_divide(word) == reaches_end(plans, 0)
   claim if reaches_end(plans, 0) { is_best_division(planned(plans, 0), word) }
 

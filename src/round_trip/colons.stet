@@ -26,17 +26,17 @@ pub proof fn syllables_decide(typed: [Char], word: [TypedLetter], syllables: [Sy
   last_syllable_decides(last, word, word.size - last.letters.size)
 }
 
-spec fn is_bare(typed: TypedLetter) -> Bool {
+spec fn has_no_tone_or_apostrophe(typed: TypedLetter) -> Bool {
   typed.mark is none and typed.number is none and not typed.has_apostrophe
 }
 
 spec fn ends_in_initial(word: [TypedLetter]) -> Bool {
-  word.last() is some(last) and is_bare(last) and may_precede_umlaut(last.letter)
+  word.last() is some(last) and has_no_tone_or_apostrophe(last) and may_precede_umlaut(last.letter)
 }
 
 spec fn ends_in_u(word: [TypedLetter]) -> Bool {
   word is [.., initial, last]
-    and is_bare(initial)
+    and has_no_tone_or_apostrophe(initial)
     and may_precede_umlaut(initial.letter)
     and last.letter is 'u' | 'U' | 'ü' | 'Ü'
     and last.mark is none
@@ -55,10 +55,10 @@ proof fn keys_with_a_u(keys: [Char], word: [TypedLetter]) {
   require typed_by(keys) == some(word)
   decreases keys.size
 
-  spec is_bare_u = ends_in_u(word) and word[word.size - 1].number is none
+  spec ends_in_unnumbered_u = ends_in_u(word) and word[word.size - 1].number is none
   claim (keys is [.., initial, 'u' | 'U'] and may_precede_umlaut(initial))
-    == (is_bare_u and word[word.size - 1].letter is 'u' | 'U')
-  claim ends_with_u(keys) == is_bare_u
+    == (ends_in_unnumbered_u and word[word.size - 1].letter is 'u' | 'U')
+  claim ends_with_u(keys) == ends_in_unnumbered_u
 
   if not keys.is_empty() and typed_by(keys[..keys.size - 1]) is some(before) {
     keys_with_an_initial(keys[..keys.size - 1], before)

@@ -9,7 +9,7 @@ import ../sandhi { only_raises_thirds }
 import ../syllable { Style, Syllable, Tone, digit_of }
 import ../syllable_reader { spells }
 import ../typing { TypedLetter, letters_of, typed_by }
-import ./texts { is_sound }
+import ./texts { can_be_respelled }
 import ./words
 
 pub type Content = tones | letters
@@ -69,7 +69,7 @@ pub proof fn joined_word_is_listed(content: Content, word: Piece, first: Piece, 
 pub proof fn lists_agree(content: Content, given: [Piece], changed: [Piece], style: Style) {
   require given.size == changed.size, content is :letters or given == changed
   require every at, piece in given {
-    is_sound(piece) and is_listed(content, piece) and only_raises_thirds(piece, changed[at])
+    can_be_respelled(piece) and is_listed(content, piece) and only_raises_thirds(piece, changed[at])
   }
 
   claim listed(content, changed.flat_map(piece => written_piece(piece, style)))
@@ -87,7 +87,7 @@ pub proof fn lists_agree(content: Content, given: [Piece], changed: [Piece], sty
 }
 
 proof fn pieces_agree(content: Content, given: Piece, changed: Piece, style: Style) {
-  require is_sound(given), is_listed(content, given), only_raises_thirds(given, changed)
+  require can_be_respelled(given), is_listed(content, given), only_raises_thirds(given, changed)
   require content is :letters or given == changed
   claim listed(content, written_piece(changed, style)) == listed(content, given.typed)
 

@@ -6,7 +6,7 @@ import ../joining { can_join, is_joined_word, is_step }
 import ../pieces { Piece, is_reading, typed_text, unreadable_in }
 import ../typing { ends_like_u }
 import ./contents { is_listed }
-import ./texts { are_cut, is_cut, is_sound }
+import ./texts { are_cut, is_cut, can_be_respelled }
 import ./words { is_legal_piece }
 
 // `rest` is the text that comes after the pieces.
@@ -16,7 +16,7 @@ pub spec fn are_faithful(all: [Piece], rest: [Char]) -> Bool {
 
 spec fn is_faithful(piece: Piece) -> Bool {
   not piece.typed.is_empty()
-    and is_sound(piece)
+    and can_be_respelled(piece)
     and is_listed(:letters, piece)
     and is_listed(:tones, piece)
 }
@@ -28,7 +28,7 @@ pub proof fn reading_is_faithful(all: [Piece], text: [Char]) {
   texts.reading_is_cut([], all, text)
   prove every at, piece in all { is_faithful(piece) } by {
     piece_is_cut(all, [], at)
-    texts.read_piece_is_sound(piece)
+    texts.read_piece_can_be_respelled(piece)
     contents.read_piece_is_listed(:letters, piece)
     contents.read_piece_is_listed(:tones, piece)  // The tones are kept for the same reason.
   }
@@ -59,7 +59,7 @@ pub proof fn step_is_faithful(after: [Piece], before: [Piece], next: Piece, rest
     prove before[..before.size - 1][..before.size - 2] == earlier
     prove first.typed + (gap.typed + (next.typed + rest)) == word.typed + rest
     prove are_cut(earlier, word.typed + rest) and pieces.starts_word(first.typed)
-    joined_word_is_sound(word, first, gap, next, rest)
+    joined_word_can_be_respelled(word, first, gap, next, rest)
     contents.joined_word_is_listed(:letters, word, first, next)
     contents.joined_word_is_listed(:tones, word, first, next)
   } else {
@@ -67,10 +67,19 @@ pub proof fn step_is_faithful(after: [Piece], before: [Piece], next: Piece, rest
   }
 }
 
-proof fn joined_word_is_sound(word: Piece, first: Piece, gap: Piece, second: Piece, rest: [Char]) {
+proof fn joined_word_can_be_respelled(
+  word: Piece,
+  first: Piece,
+  gap: Piece,
+  second: Piece,
+  rest: [Char],
+) {
   require can_join(first, gap, second), is_joined_word(word, first, second)
-  require is_sound(first), pieces.starts_word(first.typed), is_sound(second), is_cut(second, rest)
-  claim is_sound(word) and is_cut(word, rest)
+  require can_be_respelled(first),
+    pieces.starts_word(first.typed),
+    can_be_respelled(second),
+    is_cut(second, rest)
+  claim can_be_respelled(word) and is_cut(word, rest)
 
   space_hides_what_precedes(first.typed, second.typed)
   prove is_legal_piece(word)

@@ -16,7 +16,7 @@ import ./words { are_legal, is_legal_piece, is_legal_word }
 
 // What the round trip needs to know of a piece. It's true of one that was just read, and of a run
 // of words that were joined.
-pub spec fn is_sound(piece: Piece) -> Bool {
+pub spec fn can_be_respelled(piece: Piece) -> Bool {
   :pinyin(syllables) = piece.kind else return is_kind_of(piece.kind, piece.typed)
   is_legal_word(syllables)
     and is_word(piece.typed)
@@ -49,7 +49,7 @@ pub spec fn stops_before(typed: [Char], rest: [Char]) -> Bool {
 // `given` is what a text was read as, with any words joined. `changed` is the same with any spoken
 // tones, and `again` is what that's read as once it's written.
 pub proof fn text_reads_back(given: [Piece], changed: [Piece], style: Style, again: [Piece]) {
-  require are_cut(given, []), every piece in given { is_sound(piece) }
+  require are_cut(given, []), every piece in given { can_be_respelled(piece) }
   require changed.size == given.size
   require every at, piece in changed { only_raises_thirds(given[at], piece) }
   require is_reading(again, changed.flat_map(piece => written_piece(piece, style)))
@@ -69,7 +69,7 @@ pub proof fn text_reads_back(given: [Piece], changed: [Piece], style: Style, aga
 }
 
 proof fn piece_reads_back(given: Piece, changed: Piece, style: Style, again: Piece) {
-  require is_sound(given), only_raises_thirds(given, changed)
+  require can_be_respelled(given), only_raises_thirds(given, changed)
   require is_kind_of(again.kind, again.typed), again.typed == written_piece(changed, style)
   claim again.kind == changed.kind
 
@@ -85,7 +85,7 @@ spec fn can_replace(spelled: [Char], piece: Piece) -> Bool {
 }
 
 pub proof fn piece_can_be_replaced(given: Piece, changed: Piece, style: Style) {
-  require is_sound(given), only_raises_thirds(given, changed)
+  require can_be_respelled(given), only_raises_thirds(given, changed)
   claim can_replace(written_piece(changed, style), given)
   claim is_legal_piece(changed)
 
@@ -96,9 +96,9 @@ pub proof fn piece_can_be_replaced(given: Piece, changed: Piece, style: Style) {
   }
 }
 
-pub proof fn read_piece_is_sound(piece: Piece) {
+pub proof fn read_piece_can_be_respelled(piece: Piece) {
   require is_kind_of(piece.kind, piece.typed)
-  claim is_sound(piece)
+  claim can_be_respelled(piece)
 
   if piece.kind is :pinyin(syllables) and letters_of(piece.typed) is some(word) {
     division_is_legal(syllables, word, 0)
