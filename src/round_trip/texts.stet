@@ -9,9 +9,9 @@ import ../pieces {
 import ../sandhi { only_raises_thirds }
 import ../syllable { Style, Syllable, written_word }
 import ../typing { TypedLetter, ends_like_u, letters_of }
-import ./colons { ends_in_neutral_u, syllables_decide }
+import ./endings { ends_in_neutral_u, syllables_decide }
 import ./letters { is_one_word }
-import ./quotes { first_syllable_decides, opening, opening_of }
+import ./openings { first_syllable_decides, opening, opening_of }
 import ./words { are_legal, is_legal_piece, is_legal_word }
 
 // What the round trip needs to know of a piece. It's true of one that was just read, and of a run

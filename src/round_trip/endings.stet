@@ -1,4 +1,4 @@
-// A colon that was punctuation after a typed word is still punctuation after its new spelling.
+// A word ends alike in every spelling, so a : or a ： that was punctuation after it still is.
 
 import ../accents { decomposed }
 import ../division { is_division, is_read_at }

@@ -1,4 +1,4 @@
-// A ‘ or a ： that was punctuation before a typed word still is before its new spelling.
+// A word opens alike in every spelling, so a ‘ or a ： that was punctuation before it still is.
 
 import ../accents { decomposed, parts_of }
 import ../division { is_division }
