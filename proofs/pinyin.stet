@@ -4,7 +4,7 @@ part of pinyin
 
 proof fn unreadable_pieces(all: [Piece]) {
   require every piece in all { (piece.kind is :unreadable) == is_unreadable(piece.typed) }
-  claim all.filter(piece => piece.kind is :unreadable).map(piece => piece.typed)
+  claim pieces.unreadable_in(all)
     == all.map(piece => piece.typed).filter(piece => is_unreadable(piece))
 }
 
@@ -79,8 +79,7 @@ proof fn written_alike(again: [Piece], given: [Piece], style: Style) {
   require keeps_syllables(again, given, :written)
   claim again.flat_map(piece => written_piece(piece, style))
     == given.flat_map(piece => written_piece(piece, style))
-  claim again.filter(piece => piece.kind is :unreadable).map(piece => piece.typed)
-    == given.filter(piece => piece.kind is :unreadable).map(piece => piece.typed)
+  claim pieces.unreadable_in(again) == pieces.unreadable_in(given)
 
   if not again.is_empty() {
     written_alike(again[..again.size - 1], given[..given.size - 1], style)

@@ -98,6 +98,10 @@ fn has_colon_without_number(typed: [TypedLetter]) -> Bool {
 
 // The claims above are written in terms of these definitions.
 
+// A list that code can be given has at most this many items. A proof's lists have no limit, so one
+// has to be within this before it's passed to `divide`, or counted among a word's divisions.
+pub const max_list_size = 1 << 48
+
 pub spec fn can_divide(word: [TypedLetter]) -> Bool {
   any syllables: List<Syllable> { is_division(syllables, word, 0) }
 }

@@ -3,7 +3,7 @@
 // This is asked once the word is divided. If `divide` avoided such divisions, it would settle for
 // a worse one, and read "tiane2r5" as ti-a-ner.
 
-import ./division { can_divide, divide, is_division, lacks_apostrophe, missing_at }
+import ./division { can_divide, divide, is_division, lacks_apostrophe, max_list_size, missing_at }
 import ./syllable { Syllable }
 import ./syllable_reader { has_r_after_number, has_tone, stem_size }
 import ./typing { TypedLetter }
@@ -57,10 +57,9 @@ fn has_full_tone(typed: TypedLetter) -> Bool {
 
 // Whether the word can be divided, and its division isn't doubtful. That can depend on how a tie is
 // broken, which only `divide` says.
-// The size is that of the largest list that code can be given.
 pub spec fn is_readable(word: [TypedLetter]) -> Bool {
   can_divide(word)
-    and not (word.size <= 1 << 48
+    and not (word.size <= max_list_size
       and divide(word) is some(chosen)
       and counts_as_doubtful(chosen, word, 0))
 }

@@ -182,8 +182,7 @@ table number_of(tone: Tone) -> ToneNumber {
 
 pub spec fn are_parts_of(parts: [Part], given: [Piece], shown: [Piece], style: Style) -> Bool {
   text_of(parts) == shown.flat_map(piece => written_piece(piece, style))
-    and unreadable_in(parts)
-      == shown.filter(piece => piece.kind is :unreadable).map(piece => piece.typed)
+    and unreadable_in(parts) == pieces.unreadable_in(shown)
     and shows(syllables_in(parts), syllables_of(given), syllables_of(shown), style)
     and has_no_empty_part(parts)
 }

@@ -14,7 +14,7 @@ pub type Kind = pinyin(List<Syllable>) | unreadable | other
 
 pub fn read_pieces(text: [Char]) -> List<Piece> {
   // No text is lost, repeated or moved.
-  claim result.flat_map(piece => piece.typed) == text
+  claim typed_text(result) == text
   claim is_reading(result, text)
 
   var pieces = List<Piece>(), start = 0
@@ -39,8 +39,7 @@ pub fn Piece.spelled(self, style: Style) -> List<Char> {
 }
 
 pub fn unreadable_words(pieces: [Piece]) -> List<Text> {
-  claim result.map(word => word.char_list())
-    == pieces.filter(piece => piece.kind is :unreadable).map(piece => piece.typed)
+  claim result.map(word => word.char_list()) == unreadable_in(pieces)
 
   var words = List<Text>()
   for piece in pieces {

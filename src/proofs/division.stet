@@ -78,7 +78,7 @@ proof fn plans_beat(other: [Syllable], plans: [Plan?], word: [TypedLetter], star
 }
 
 proof fn plans_are_best(plans: [Plan?], word: [TypedLetter]) {
-  require are_best_plans(plans, word), word.size <= 1 << 48
+  require are_best_plans(plans, word), word.size <= max_list_size
   claim can_divide(word) == reaches_end(plans, 0)
   claim if reaches_end(plans, 0) { is_best_division(planned(plans, 0), word) }
 

@@ -1,6 +1,8 @@
 // A word that has all its apostrophes can be divided in only one way without adding more.
 
-import ../division { is_best_division, is_division, is_read_at, missing_apostrophes, missing_at }
+import ../division {
+  is_best_division, is_division, is_read_at, max_list_size, missing_apostrophes, missing_at,
+}
 import ../inventory { has_clear_edges, lower }
 import ../syllable { Syllable, is_vowel }
 import ../typing { TypedLetter }
@@ -10,7 +12,8 @@ pub spec fn is_clear_division(syllables: [Syllable], word: [TypedLetter], start:
 }
 
 pub proof fn clear_division_is_chosen(clear: [Syllable], chosen: [Syllable], word: [TypedLetter]) {
-  require clear.size <= 1 << 48, is_clear_division(clear, word, 0), is_best_division(chosen, word)
+  require clear.size <= max_list_size
+  require is_clear_division(clear, word, 0), is_best_division(chosen, word)
   claim chosen == clear
 
   only_one_is_clear(clear, chosen, word, 0)

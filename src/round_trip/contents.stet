@@ -4,7 +4,7 @@
 import ../accents { decomposed, decomposed_join }
 import ../division { is_division }
 import ../joining { is_joined_word }
-import ../pieces { Piece, is_kind_of, written_piece }
+import ../pieces { Piece, is_kind_of, typed_text, written_piece }
 import ../sandhi { only_raises_thirds }
 import ../syllable { Style, Syllable, Tone, digit_of }
 import ../syllable_reader { spells }
@@ -73,12 +73,12 @@ pub proof fn lists_agree(content: Content, given: [Piece], changed: [Piece], sty
   }
 
   claim listed(content, changed.flat_map(piece => written_piece(piece, style)))
-    == listed(content, given.flat_map(piece => piece.typed))
+    == listed(content, typed_text(given))
 
   if not given.is_empty() {
     lists_agree(content, given[1..], changed[1..], style)
     pieces_agree(content, given[0], changed[0], style)
-    decomposed_join(given[0].typed, given[1..].flat_map(piece => piece.typed))
+    decomposed_join(given[0].typed, typed_text(given[1..]))
     decomposed_join(
       written_piece(changed[0], style),
       changed[1..].flat_map(piece => written_piece(piece, style)),

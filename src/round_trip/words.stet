@@ -1,6 +1,6 @@
 // A word of legal syllables, written in either style, reads back as the same syllables and tones.
 
-import ../division { divide, missing_at }
+import ../division { divide, max_list_size, missing_at }
 import ../doubts { counts_as_doubtful }
 import ../inventory { is_legal, is_standard, lower }
 import ../pieces { Kind, Piece, is_kind_of, is_letter_or_digit, is_word }
@@ -23,13 +23,13 @@ pub spec fn are_legal(syllables: [Syllable], is_whole_word: Bool) -> Bool {
 }
 
 pub proof fn word_reads_back(syllables: [Syllable], style: Style, kind: Kind) {
-  require syllables.size <= 1 << 48, is_legal_word(syllables)
+  require syllables.size <= max_list_size, is_legal_word(syllables)
   require is_kind_of(kind, written_word(syllables, style))
   claim kind is :pinyin(found) and found == syllables
 
   word = typed_word(syllables, style)
   word_is_written(syllables, style)
-  if word.size <= 1 << 48 and divide(word) is some(chosen) {
+  if word.size <= max_list_size and divide(word) is some(chosen) {
     clear_division_is_chosen(syllables, chosen, word)
   }
 
