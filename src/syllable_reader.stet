@@ -172,3 +172,11 @@ spec fn keeps_tone(syllable: Syllable, typed: [TypedLetter]) -> Bool {
         == typed.any(each => each.mark == some(tone) or each.number == some(tone))
   }
 }
+
+proof fn spelling_keeps_letters_and_tone(typed: [TypedLetter], syllable: Syllable) {
+  require spells(typed, syllable)
+  claim keeps_letters(syllable, typed)
+  claim keeps_tone(syllable, typed)
+
+  unfold spells(typed, syllable)
+}
