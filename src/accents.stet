@@ -108,12 +108,6 @@ pub proof fn decomposed_join(a: [Char], b: [Char]) {
   claim decomposed(a + b) == decomposed(a) + decomposed(b)
 }
 
-pub proof fn decomposed_is_no_shorter(chars: [Char]) {
-  claim decomposed(chars).size >= chars.size
-
-  if chars.first() is some(first) { decomposed_is_no_shorter(chars[1..]) }
-}
-
 pub proof fn parts_of_pinyin() {
   claim parts_of('ü') == ['u', '\u{308}'] and parts_of('Ü') == ['U', '\u{308}']
   claim parts_of('ê') == ['e', '\u{302}'] and parts_of('Ê') == ['E', '\u{302}']

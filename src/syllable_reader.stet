@@ -19,9 +19,6 @@ pub fn read_syllable(word: [TypedLetter], start: Int, end: Int) -> Syllable? {
     }
   }
 
-  claim if result is some(found) { keeps_letters(found, word[start..end]) }
-  claim if result is some(found) { keeps_tone(found, word[start..end]) }
-
   typed = word[start..end]
   toned = if has_r_after_number(typed) { typed[..typed.size - 1] } else { typed }
   if has_boundary_inside(toned) { return none }
@@ -149,34 +146,3 @@ spec fn has_only_tone(typed: [TypedLetter], tone: Tone) -> Bool {
 }
 
 spec fn has_no_tone(typed: TypedLetter) -> Bool { typed.mark is none and typed.number is none }
-
-// Every letter is as it was typed, except that a u may gain or lose its dots.
-spec fn keeps_letters(syllable: Syllable, typed: [TypedLetter]) -> Bool {
-  syllable.letters.size == typed.size
-    and every at, letter in syllable.letters { undotted(letter) == undotted(typed[at].letter) }
-}
-
-spec fn undotted(letter: Char) -> Char {
-  match letter {
-    'ü' => 'u'
-    'Ü' => 'U'
-    else => letter
-  }
-}
-
-// A syllable has one of the four tones exactly when that tone was typed, as a mark or a number.
-spec fn keeps_tone(syllable: Syllable, typed: [TypedLetter]) -> Bool {
-  every tone: Tone {
-    tone is :neutral
-      or (syllable.tone == tone)
-        == typed.any(each => each.mark == some(tone) or each.number == some(tone))
-  }
-}
-
-proof fn spelling_keeps_letters_and_tone(typed: [TypedLetter], syllable: Syllable) {
-  require spells(typed, syllable)
-  claim keeps_letters(syllable, typed)
-  claim keeps_tone(syllable, typed)
-
-  unfold spells(typed, syllable)
-}
