@@ -76,6 +76,12 @@ pub proof fn lists_agree(content: Content, given: [Piece], changed: [Piece], sty
     == listed(content, typed_text(given))
 
   if not given.is_empty() {
+    // Both texts are their first piece and then the rest. Saying so saves a long search.
+    prove typed_text(given) == given[0].typed + typed_text(given[1..])
+      and changed.flat_map(piece => written_piece(piece, style))
+        == written_piece(changed[0], style)
+          + changed[1..].flat_map(piece => written_piece(piece, style))
+
     lists_agree(content, given[1..], changed[1..], style)
     pieces_agree(content, given[0], changed[0], style)
     decomposed_join(given[0].typed, typed_text(given[1..]))
