@@ -1,3 +1,5 @@
+import ./tests/helpers { expect_refused }
+
 // These two are for text in which every word should be readable.
 fn marks(text: Str) -> Text? { readable_text(to_marks(text)) }
 fn numbers(text: Str) -> Text? { readable_text(to_numbers(text)) }
@@ -62,7 +64,7 @@ test "whatever divides into syllables is taken for pinyin, even a unit or an Eng
 
 test "a number after a marked syllable doesn't split it in two" {
   word = each("hǎo3", "xiǎo3jie", "yào5", "MĀO1", "hǎor3", "hǎo3r")
-  expect to_marks(word) == Conversion { text: word, unreadable: [word] }
+  expect_refused(word)
 }
 
 test "a syllable keeps its mark when a toneless one follows with no apostrophe" {
@@ -93,7 +95,7 @@ test "a colon that isn't part of a ü is punctuation" {
 
 test "a word whose colon could be either is unreadable" {
   word = each("chūqu:nǐ", "lu5:ni5", "jv0:3", "ju\u{308}5:3", "nu:5:ni3", "ju:5:ni5", "lv:ni3")
-  expect to_marks(word) == Conversion { text: word, unreadable: [word] }
+  expect_refused(word)
 }
 
 test "a colon after two digits is punctuation" {
@@ -115,7 +117,7 @@ test "an r that can start the next syllable isn't a suffix" {
 }
 
 test "the suffix -r has no tone of its own, and can't be doubled" {
-  expect marks(each("na3r2", "naŕ", "na3'r", "er2r", "nar3r")) is none
+  expect_refused(each("na3r2", "naŕ", "na3'r", "er2r", "nar3r"))
 }
 
 test "interjections without an ordinary vowel are converted both ways" {
@@ -126,12 +128,12 @@ test "interjections without an ordinary vowel are converted both ways" {
 }
 
 test "those interjections aren't legal inside a longer word" {
-  expect marks(each("a1n5", "n2ge", "ham", "mê1")) is none
+  expect_refused(each("a1n5", "n2ge", "ham", "mê1"))
 }
 
 test "the suffix -r may stand apart, if it has no tone" {
   expect marks("na3 r5") == "nǎ r"
-  expect marks("R2") is none
+  expect_refused("R2")
 }
 
 fn spoken(text: Str) -> Text { to_marks(text, :spoken).text }

@@ -1,8 +1,8 @@
+import ../tests/helpers { assigned_chars }
 import ./syllable { Tone }
 
 test "every character that a word can have is decomposed as it is in NFD" {
-  for code in 0..0x11_0000 {
-    char = Char.of(u32(code)) else continue
+  for char in assigned_chars() {
     if is_latin_letter(char) or is_accent(char) or unicode.is_digit(char) {
       expect decompose([char]) == unicode.nfd("{char}").char_list()
     }

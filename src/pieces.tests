@@ -1,3 +1,5 @@
+import ../tests/helpers { assigned_chars, raised_and_lowered_digits, tone_signs }
+
 // Shows pinyin in brackets, and unreadable words in angle brackets.
 fn outline(text: Str) -> Text {
   chars = text.char_list()
@@ -31,15 +33,13 @@ test outline {
 // The claims share the code's idea of a letter or a digit, so they wouldn't notice a slip in it.
 test "only a Latin letter, digit, accent, tone sign or apostrophe joins two numbered syllables" {
   set_time_limit(120s)
-  for code in 0..0x11_0000 {
-    char = Char.of(u32(code)) else continue
+  for char in assigned_chars() {
     category = unicode.category(char)
-    if category is :unassigned | :private_use { continue }
-    joins = (category.label.starts_with("L") and unicode.script(char) is :latin)
+    is_one_word = (category.label.starts_with("L") and unicode.script(char) is :latin)
       or category is :decimal_number
-      or "⁰¹²³⁴⁵⁶⁷⁸⁹₀₁₂₃₄₅₆₇₈₉".chars.has(char)
-      or "ˉˊˇ\u{02cb}˥˦˧˨˩".chars.has(char)
+      or raised_and_lowered_digits.has(char)
+      or tone_signs.has(char)
       or char is '\u{300}'..='\u{36f}' | '\'' | '’' | 'ʼ'
-    expect (outline("ni3{char}hao3") == "[ni3]{char}[hao3]") != joins
+    expect (outline("ni3{char}hao3") == "[ni3]{char}[hao3]") != is_one_word
   }
 }

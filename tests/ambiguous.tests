@@ -4,9 +4,9 @@
 import pinyin { Conversion, to_marks, to_numbers }
 import unicode
 import ../src/inventory
-import ./cards { all_conversions, expect_refused, unreported }
-
-const spellings: List<Text> = inventory.syllables.keys()
+import ./helpers {
+  all_conversions, assigned_chars, expect_refused, raised_and_lowered_digits, spellings, unreported,
+}
 
 test "u: needs a tone number before another syllable" {
   expect_refused(each("chu1qu:ni3", "Lu:ni3hao3", "lu:xing2", "lu:eduo2", "nu:3lu:xing2"))
@@ -66,7 +66,7 @@ test "a lowered digit makes its word unreadable" { expect_refused(each("ni₃hao
 test "a circled digit is punctuation" { expect to_marks("①hao3 ②hao4") == unreported("①hǎo ②hào") }
 
 test "each raised or lowered digit is treated as a full-width one is, wherever it is in a text" {
-  digit = Text.from_chars([each("⁰¹²³⁴⁵⁶⁷⁸⁹₀₁₂₃₄₅₆₇₈₉".char_list())])
+  digit = Text.from_chars([each(raised_and_lowered_digits)])
   chars = "ni3 hǎo ma, Xi1'an1 nu:3 lu: ‘na3r5’ di4-10 好".char_list()
   for at in 0..=chars.size {
     wide = Text.from_chars(chars[..at] + ['３'] + chars[at..])
@@ -93,9 +93,7 @@ test "‘ is still an apostrophe before a, e or o, and the others are before any
 
 test "a ‘ separates what's on either side of it, unless an a, e or o of any kind comes next" {
   set_time_limit(120s)
-  for code in 0..0x11_0000 {
-    char = Char.of(u32(code)) else continue
-    if unicode.category(char) is :unassigned | :private_use { continue }
+  for char in assigned_chars() {
     quoted = "{char}o3"
     if "aeoAEO".has(unicode.nfd(quoted)[0]) {
       as_apostrophe = to_marks("ni3'{quoted}")

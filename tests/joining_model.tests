@@ -4,7 +4,7 @@
 import pinyin { Style, Tones, to_marks, to_numbers, to_parts }
 import unicode
 import ../src/inventory
-import ./cards { converted, styles }
+import ./helpers { converted, styles }
 
 // A `stem` can take the suffix -r, and a `closed` word can't. One that's `apart` is never joined.
 type Role = stem | closed | suffix | apart

@@ -1,6 +1,6 @@
 import pinyin { Mismatch, Style, Tones, pair }
 import unicode
-import ./cards { with_tones }
+import ./helpers { assigned_chars, with_tones }
 
 // Shows a segment with no syllable in brackets.
 fn outline(characters: Str, typed: Str, style: Style = :marks, tones: Tones = :written) -> Text {
@@ -142,20 +142,18 @@ test "variation selectors stay with their Han character" {
 }
 
 // A property's ranges are listed as the first and last code point of each.
-fn is_within(ranges: [Int], code: Int) -> Bool {
-  ranges.chunks(2).any(range => range[0] <= code <= range[1])
+fn is_within(ranges: [Int], char: Char) -> Bool {
+  ranges.chunks(2).any(range => range[0] <= Int(char) <= range[1])
 }
 
 test "Han characters and variation selectors are the ones that Unicode lists" {
   set_time_limit(120s)
   han = unicode.property_ranges("Script=Han") else never
   selectors = unicode.property_ranges("Variation_Selector") else never
-  for code in 0..0x11_0000 {
-    char = Char.of(u32(code)) else continue
-    if unicode.category(char) is :unassigned | :private_use { continue }
-    if is_within(han, code) {
+  for char in assigned_chars() {
+    if is_within(han, char) {
       expect outline("好{char}", "hao3 ma") == "好=hǎo(3) {char}=ma(5)"
-    } else if is_within(selectors, code) {
+    } else if is_within(selectors, char) {
       expect outline("好{char}", "hao3") == "好{char}=hǎo(3)"
     } else {
       expect outline("好{char}", "hao3 {char}") == "好=hǎo(3) [{char}]"

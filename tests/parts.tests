@@ -1,5 +1,5 @@
 import pinyin { Part, Spacing, Style, Syllable, Tones, to_numbers, to_parts }
-import ./cards { converted, styles, with_tones }
+import ./helpers { converted, styles, with_tones }
 
 // Shows other text in brackets, and unreadable words in angle brackets.
 fn outline(

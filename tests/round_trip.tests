@@ -4,8 +4,7 @@
 import pinyin { to_marks, to_numbers }
 import unicode
 import ../src/inventory
-
-const spellings: List<Text> = inventory.syllables.keys()
+import ./helpers { expect_refused, spellings }
 
 // Joins numbered syllables into a word, with the apostrophes that SPEC.md asks for.
 fn standard_word(syllables: [Text]) -> Text {
@@ -61,7 +60,7 @@ test "no syllable is read if it has both its mark and a number, wherever it is i
         marked = to_marks("{spelling}{tone}").text
         for number in 0..=5 {
           word = "{before}{marked}{number}{after}"
-          expect to_marks(word) == pinyin.Conversion { text: word, unreadable: [word] }
+          expect_refused(word)
         }
       }
     }
@@ -172,7 +171,7 @@ test "a bare colon after a numbered u or ü is kept, however that's typed" {
     for next in ["ni3", "a5"] {
       typed = "{drawn.typed()}:{next}"
       if drawn.takes_colon() {
-        expect to_marks(typed) == pinyin.Conversion { text: typed, unreadable: [typed] }
+        expect_refused(typed)
       } else {
         expect_round_trip(typed, "{drawn.standard()}:{next}")
       }

@@ -2,10 +2,10 @@
 
 import pinyin { Conversion, Mismatch, pair, to_marks, to_parts }
 import unicode
-import ../src/inventory
-import ./cards { all_conversions, expect_refused, unreported }
-
-const spellings: List<Text> = inventory.syllables.keys()
+import ./helpers {
+  all_conversions, assigned_chars, expect_refused, raised_and_lowered_digits, spellings, tone_signs,
+  unreported,
+}
 
 test "a misspelled syllable isn't read as two or three" {
   expect_refused(each("xioa3", "xioǎ", "xioa3mao1", "shuei3", "liou2", "duang1", "SHUEI3r"))
@@ -156,11 +156,9 @@ test "a full-width colon is in a word only after an ending that would take a pla
 
 test "a full-width colon is in a word only before a digit or an e of any kind" {
   set_time_limit(120s)
-  for code in 0..0x11_0000 {
-    char = Char.of(u32(code)) else continue
+  for char in assigned_chars() {
     category = unicode.category(char)
-    if category is :unassigned | :private_use { continue }
-    is_digit = category is :decimal_number or "⁰¹²³⁴⁵⁶⁷⁸⁹₀₁₂₃₄₅₆₇₈₉".chars.has(char)
+    is_digit = category is :decimal_number or raised_and_lowered_digits.has(char)
     if is_digit or "eE".has(unicode.nfd("{char}")[0]) {
       expect_refused("lu：{char}")
     } else {
@@ -187,7 +185,7 @@ test "a tone sign belongs to a number or a Latin word too" {
 }
 
 test "no syllable is given a tone when a tone sign comes after it" {
-  sign = each("ˉˊˇ\u{02cb}˥˦˧˨˩".char_list())
+  sign = each(tone_signs)
   for spelling in spellings {
     for toning in Toning.all {
       typed = typed_with(spelling, toning)

@@ -2,7 +2,7 @@
 // the pauses alone, so it can't depend on how the syllables are typed.
 
 import pinyin { to_marks, to_numbers }
-import ./cards { unreported }
+import ./helpers { unreported }
 
 table Suffix | before_number: Str | after_number: Str {
   absent     | ""                 | ""

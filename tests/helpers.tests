@@ -1,8 +1,28 @@
-// What the tests in this folder share.
+// The helpers that several files of tests share.
 
 import pinyin { Conversion, Spacing, Style, Syllable, Tones }
+import unicode
+import ../src/inventory
 
 pub const styles: List<Style> = [:marks, :numbers(:blank), :numbers(:five)]
+
+// The chart's syllables, with no tones and no suffix.
+pub const spellings: List<Text> = inventory.syllables.keys()
+
+// These two are written out, so that they don't share a slip with the package's ranges.
+pub const raised_and_lowered_digits: List<Char> = "⁰¹²³⁴⁵⁶⁷⁸⁹₀₁₂₃₄₅₆₇₈₉".char_list()
+pub const tone_signs: List<Char> = "ˉˊˇ\u{02cb}˥˦˧˨˩".char_list()
+
+// All of Unicode, apart from what's unassigned or for private use.
+pub fn assigned_chars() -> List<Char> {
+  var all = List<Char>()
+  for code in 0..0x11_0000 {
+    char = Char.of(u32(code)) else continue
+    if unicode.category(char) is not :unassigned | :private_use { all.push(char) }
+  }
+
+  all
+}
 
 pub fn converted(text: Str, style: Style, tones: Tones, spacing: Spacing = :kept) -> Conversion {
   match style {
