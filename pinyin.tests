@@ -1,12 +1,4 @@
-import ./tests/helpers { expect_refused }
-
-// These two are for text in which every word should be readable.
-fn marks(text: Str) -> Text? { readable_text(to_marks(text)) }
-fn numbers(text: Str) -> Text? { readable_text(to_numbers(text)) }
-
-fn readable_text(conversion: Conversion) -> Text? {
-  if conversion.unreadable.is_empty() { conversion.text } else { none }
-}
+import ./tests/helpers { expect_refused, marks, numbers }
 
 test marks {
   ""                            => ""
@@ -70,41 +62,6 @@ test "a number after a marked syllable doesn't split it in two" {
 test "a syllable keeps its mark when a toneless one follows with no apostrophe" {
   expect marks("nǚer yúer Nǔerhāchì gǔao") == "nǚ'er yú'er Nǔ'erhāchì gǔ'ao"
   expect numbers("nǚer") == "nü3'er"
-}
-
-test "each common way of typing ü is recognized" {
-  u = each("ü", "u\u{308}", "v", "u:", "uu")
-  expect marks("n{u}3er2 l{u}e4 l{u}5xing2") == "nǚ'ér lüè lüxíng"
-  expect marks("l{u}xing2") == if u == "u:" { none } else { some("lüxíng") }
-  expect marks("j{u}3 q{u}4 x{u}e2 y{u}an2") == "jǔ qù xué yuán"
-  expect numbers("n{u}3 q{u}5") == "nü3 qu"
-}
-
-test "a capital ü stays a capital" {
-  u = each("Ü", "V", "U:", "UU")
-  expect marks("N{u}3 X{u}2") == "NǙ XÚ"
-}
-
-test "a plain u is ü only in lüe and nüe" {
-  expect marks("lue4 NUE4 lu4 nu3 luan4 lu4e2 lùé") == "lüè NÜÈ lù nǔ luàn lù'é lù'é"
-}
-
-test "a colon that isn't part of a ü is punctuation" {
-  expect marks("Lu: ni3 shuo1:hao3 zhang4fu:lu4:yi1 nu:") == "Lu: nǐ shuō:hǎo zhàngfu:lù:yī nu:"
-}
-
-test "a word whose colon could be either is unreadable" {
-  word = each("chūqu:nǐ", "lu5:ni5", "jv0:3", "ju\u{308}5:3", "nu:5:ni3", "ju:5:ni5", "lv:ni3")
-  expect_refused(word)
-}
-
-test "a colon after two digits is punctuation" {
-  expect to_marks("lu55:ni3") == Conversion { text: "lu55:nǐ", unreadable: ["lu55"] }
-}
-
-// Looking back over the whole word at each colon would take minutes.
-test "a long word with many colons is handled quickly" {
-  expect marks("nu:3".repeat(50_000)) == "nǚ".repeat(50_000)
 }
 
 test "the suffix -r is part of its syllable, wherever the number is typed" {

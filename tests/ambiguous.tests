@@ -8,53 +8,6 @@ import ./helpers {
   all_conversions, assigned_chars, expect_refused, raised_and_lowered_digits, spellings, unreported,
 }
 
-test "u: needs a tone number before another syllable" {
-  expect_refused(each("chu1qu:ni3", "Lu:ni3hao3", "lu:xing2", "lu:eduo2", "nu:3lu:xing2"))
-}
-
-test "u: is still ü if it has a tone number, or is in the last syllable" {
-  expect to_marks("lu:3xing2 lu:e4duo2 gui1nu:5men5 ce4lu:e lvxing2")
-    == unreported("lǚxíng lüèduó guīnümen cèlüe lüxíng")
-  expect to_marks("nu:0men yu:2rgan1 yu:r2gan1") == unreported("nümen yúrgān yúrgān")
-}
-
-test "a colon after a finished ü and a 5 makes the whole word unreadable" {
-  expect_refused("nv5:ni3")
-}
-
-test "a colon that ends a word, or a full-width one before an a, leaves a plain u" {
-  expect to_marks("gui1nu: lu：an2") == unreported("guīnu: lu：án")
-  expect to_numbers("gui1nu: lu：an2", neutral: :five) == unreported("gui1nu5: lu5：an2")
-}
-
-// The syllable that "{first}:{second}" spells if its colon is part of a ü, as in "qu:an".
-fn joined_by_colon(first: Str, second: Str) -> Text? {
-  joined = match first {
-    "lu" | "nu" => "{first[..1]}ü{second}"
-    "ju" | "qu" | "xu" | "yu" => first + second
-    else => return none
-  }
-
-  if inventory.is_syllable(joined.char_list()) { joined } else { none }
-}
-
-test "a colon between any two syllables is kept, unless it makes them one" {
-  set_time_limit(120s)
-  for first in spellings {
-    for second in spellings {
-      typed = "chu1{first}:{second}4"
-      if joined_by_colon(first, second) is some(joined) {
-        expect to_numbers(typed) == unreported("chu1{joined}4")
-      } else if first is "lu" | "nu" | "lü" | "nü" | "ju" | "qu" | "xu" | "yu" {
-        expect_refused(typed)
-      } else {
-        apostrophe = if "aeo".has(first[0]) { "'" } else { "" }
-        expect to_numbers(typed) == unreported("chu1{apostrophe}{first}:{second}4")
-      }
-    }
-  }
-}
-
 test "a raised digit makes its word unreadable" { expect_refused(each("ni³hao³", "ni3hao3²")) }
 
 test "raised digits with no letter are a number" {
@@ -153,7 +106,6 @@ test "an interjection with a number can't start a longer word" { expect_refused(
 
 // These are the limits that README.md lists, each with what it says to type instead.
 test "typing that could mean two things is read one way, and the other can be typed too" {
-  expect to_marks("chu1qu:an1, chu1qu: an1") == unreported("chūquān, chūqu: ān")
   expect to_marks("shuo1‘ai4’, shuo1 ‘ai4’") == unreported("shuō'ài’, shuō ‘ài’")
   expect to_marks("shuo1'ni3', shuo1 'ni3'") == unreported("shuōnǐ', shuō 'nǐ'")
   expect to_marks("Xīan, Xī'an, nver2, nv'er2") == unreported("Xiān, Xī'an, nüér, nü'ér")

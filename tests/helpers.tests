@@ -1,6 +1,6 @@
 // The helpers that several files of tests share.
 
-import pinyin { Conversion, Spacing, Style, Syllable, Tones }
+import pinyin { Conversion, Spacing, Style, Syllable, Tones, to_marks, to_numbers }
 import unicode
 import ../src/inventory
 
@@ -26,8 +26,8 @@ pub fn assigned_chars() -> List<Char> {
 
 pub fn converted(text: Str, style: Style, tones: Tones, spacing: Spacing = :kept) -> Conversion {
   match style {
-    :marks => pinyin.to_marks(text, tones, spacing)
-    :numbers(neutral) => pinyin.to_numbers(text, tones, neutral, spacing)
+    :marks => to_marks(text, tones, spacing)
+    :numbers(neutral) => to_numbers(text, tones, neutral, spacing)
   }
 }
 
@@ -55,4 +55,43 @@ pub fn with_tones(syllable: Syllable) -> Text {
   is_changed = syllable.tone != syllable.written_tone
   written = if is_changed { ", written {syllable.written_tone}" } else { "" }
   "{syllable.text}({syllable.tone}{written})"
+}
+
+// These two are for text in which every word should be readable.
+pub fn marks(text: Str) -> Text? { readable_text(to_marks(text)) }
+pub fn numbers(text: Str) -> Text? { readable_text(to_numbers(text)) }
+
+fn readable_text(conversion: Conversion) -> Text? {
+  if conversion.unreadable.is_empty() { conversion.text } else { none }
+}
+
+pub fn expect_kept_apart(first: Str, gap: Str, second: Str) {
+  (heads, tails) = (all_conversions(first), all_conversions(second))
+  for at, whole in all_conversions(first + gap + second) {
+    expect whole.text == heads[at].text + gap + tails[at].text
+    expect whole.unreadable == heads[at].unreadable + tails[at].unreadable
+  }
+}
+
+pub fn expect_round_trip(typed: Str, standard: Str) {
+  marked = to_marks(typed)
+  expect marked.unreadable.is_empty()
+  expect not marked.text.bytes.any(byte => byte.is_digit())
+  expect marked.text.count("'") == standard.count("'")
+  expect to_numbers(marked.text, neutral: :five).text == standard
+}
+
+pub fn expect_consistent(typed: Str) {
+  marked = to_marks(typed)
+  numbered = to_numbers(typed)
+  expect to_marks(marked.text) == marked
+  expect to_numbers(marked.text) == numbered
+  expect to_marks(numbered.text) == marked
+  expect to_marks(to_numbers(typed, neutral: :five).text) == marked
+  expect marked.unreadable.all(word => typed.contains(word) and marked.text.contains(word))
+}
+
+// "er" takes no suffix, and "e" with one is already in the list.
+pub fn with_suffix(spelling: Str) -> Text {
+  if spelling == "er" { spelling } else { "{spelling}r" }
 }

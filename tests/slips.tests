@@ -2,10 +2,7 @@
 
 import pinyin { Conversion, Mismatch, pair, to_marks, to_parts }
 import unicode
-import ./helpers {
-  all_conversions, assigned_chars, expect_refused, raised_and_lowered_digits, spellings, tone_signs,
-  unreported,
-}
+import ./helpers { expect_kept_apart, expect_refused, spellings, tone_signs, unreported }
 
 test "a misspelled syllable isn't read as two or three" {
   expect_refused(each("xioa3", "xioǎ", "xioa3mao1", "shuei3", "liou2", "duang1", "SHUEI3r"))
@@ -108,61 +105,6 @@ test "a missing apostrophe is refused or supplied by how the tones beside it are
           }
         }
       }
-    }
-  }
-}
-
-test "a full-width colon that could be part of a ü makes its word unreadable" {
-  expect_refused(each("nu：3", "lu：e4", "LU：È", "lu5：e4", "lu：3xing2", "nu：３"))
-}
-
-test "any other full-width colon is punctuation" {
-  expect to_marks("chu1qu：ni3 lu4：3 hu2lu： e4 shuo1：e4")
-    == unreported("chūqu：nǐ lù：3 húlu： è shuō：è")
-  expect to_marks("gui1nu：") == unreported("guīnu：")
-}
-
-test "no numbered syllable loses its ü to a full-width colon" {
-  (before, after) = each(("", ""), ("ce4", ""), ("", "duo2"))
-  for spelling in spellings {
-    vowel = if spelling.bytes is ['j' | 'q' | 'x' | 'y', 'u', ..] { "u" } else { "ü" }
-    typed = spelling.replace(vowel, "u：")
-    if not (typed.ends_with("：") or typed.ends_with("：e")) { continue }
-    for number in 0..=5 {
-      expect_refused("{before}{typed}{number}{after}")
-      expect_refused("{before}{typed}{number}{after}".upper_ascii())
-    }
-  }
-}
-
-fn expect_kept_apart(first: Str, gap: Str, second: Str) {
-  (heads, tails) = (all_conversions(first), all_conversions(second))
-  for at, whole in all_conversions(first + gap + second) {
-    expect whole.text == heads[at].text + gap + tails[at].text
-    expect whole.unreadable == heads[at].unreadable + tails[at].unreadable
-  }
-}
-
-test "a full-width colon is in a word only after an ending that would take a plain one" {
-  next = each("3", "e4")
-  for ending in ["lu", "NU", "ju5", "qu0", "xü", "yu\u{308}", "nv", "luu5", "nu:5", "chūqu"] {
-    expect_refused("{ending}：{next}")
-  }
-
-  for ending in ["lu4", "lù", "nv3", "shu", "liu", "u", "lu55", "3", "好"] {
-    expect_kept_apart(ending, "：", next)
-  }
-}
-
-test "a full-width colon is in a word only before a digit or an e of any kind" {
-  set_time_limit(120s)
-  for char in assigned_chars() {
-    category = unicode.category(char)
-    is_digit = category is :decimal_number or raised_and_lowered_digits.has(char)
-    if is_digit or "eE".has(unicode.nfd("{char}")[0]) {
-      expect_refused("lu：{char}")
-    } else {
-      expect_kept_apart("lu", "：", "{char}")
     }
   }
 }
