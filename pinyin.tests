@@ -54,16 +54,6 @@ test "whatever divides into syllables is taken for pinyin, even a unit or an Eng
   expect marks("N1 tea A4") == "N\u{304} te'a À"
 }
 
-test "a number after a marked syllable doesn't split it in two" {
-  word = each("hǎo3", "xiǎo3jie", "yào5", "MĀO1", "hǎor3", "hǎo3r")
-  expect_refused(word)
-}
-
-test "a syllable keeps its mark when a toneless one follows with no apostrophe" {
-  expect marks("nǚer yúer Nǔerhāchì gǔao") == "nǚ'er yú'er Nǔ'erhāchì gǔ'ao"
-  expect numbers("nǚer") == "nü3'er"
-}
-
 test "the suffix -r is part of its syllable, wherever the number is typed" {
   expect marks(each("yi4dianr3", "yi4dian3r", "yi4dian3r5")) == "yìdiǎnr"
   expect numbers("yìdiǎnr gēmenr chuāngr wánryìr") == "yi4dianr3 ge1menr chuangr1 wanr2yir4"

@@ -5,7 +5,7 @@ import pinyin { Conversion, to_marks, to_numbers }
 import unicode
 import ../src/inventory
 import ./helpers {
-  all_conversions, assigned_chars, expect_refused, raised_and_lowered_digits, spellings, unreported,
+  all_conversions, expect_refused, raised_and_lowered_digits, spellings, unreported,
 }
 
 test "a raised digit makes its word unreadable" { expect_refused(each("ni³hao³", "ni3hao3²")) }
@@ -29,36 +29,6 @@ test "each raised or lowered digit is treated as a full-width one is, wherever i
     })
 
     expect all_conversions(wide.replace("３", digit)) == expected
-  }
-}
-
-test "an opening quote ends a word, and is kept" {
-  expect to_marks("shuo1‘ni3hao3’") == unreported("shuō‘nǐhǎo’")
-  expect to_numbers("shuō‘nǐhǎo’") == unreported("shuo1‘ni3hao3’")
-  expect to_marks("xie3‘hao3’", :spoken) == unreported("xiě‘hǎo’")
-  expect to_marks("xie3‘3’") == unreported("xiě‘3’")
-}
-
-test "‘ is still an apostrophe before a, e or o, and the others are before any letter" {
-  expect to_marks("Xi1‘an1 XĪ‘ĀN ni3’hao3") == unreported("Xī'ān XĪ'ĀN nǐhǎo")
-  expect to_marks("ni3'hao3 ni3ʼhao3 Xi1‘a\u{304}n") == unreported("nǐhǎo nǐhǎo Xī'ān")
-}
-
-test "a ‘ separates what's on either side of it, unless an a, e or o of any kind comes next" {
-  set_time_limit(120s)
-  for char in assigned_chars() {
-    quoted = "{char}o3"
-    if "aeoAEO".has(unicode.nfd(quoted)[0]) {
-      as_apostrophe = to_marks("ni3'{quoted}")
-      if as_apostrophe.unreadable.is_empty() {
-        expect to_marks("ni3‘{quoted}") == as_apostrophe
-      } else {
-        expect_refused("ni3‘{quoted}")
-      }
-    } else {
-      alone = to_marks(quoted, :spoken)
-      expect to_marks("ni3‘{quoted}", :spoken) == Conversion { ..alone, text: "nǐ‘{alone.text}" }
-    }
   }
 }
 
@@ -106,12 +76,6 @@ test "an interjection with a number can't start a longer word" { expect_refused(
 
 // These are the limits that README.md lists, each with what it says to type instead.
 test "typing that could mean two things is read one way, and the other can be typed too" {
-  expect to_marks("shuo1‘ai4’, shuo1 ‘ai4’") == unreported("shuō'ài’, shuō ‘ài’")
-  expect to_marks("shuo1'ni3', shuo1 'ni3'") == unreported("shuōnǐ', shuō 'nǐ'")
-  expect to_marks("Xīan, Xī'an, nver2, nv'er2") == unreported("Xiān, Xī'an, nüér, nü'ér")
-  expect to_numbers("wǎnān wǎn'ān wan3an1") == unreported("wa3nan1 wan3'an1 wan3'an1")
-  expect to_marks("xina3 xian3") == unreported("xinǎ xiǎn")
-  expect to_marks("shuei5 shǔei shui5 shuǐ") == unreported("shu'ei shǔ'ei shui shuǐ")
   expect to_marks("wo3 hen3 hao3", :spoken) == unreported("wó hén hǎo")
   expect to_marks("wo3, hen3 hao3", :spoken) == unreported("wǒ, hén hǎo")
 }

@@ -95,3 +95,16 @@ pub fn expect_consistent(typed: Str) {
 pub fn with_suffix(spelling: Str) -> Text {
   if spelling == "er" { spelling } else { "{spelling}r" }
 }
+
+// The ways to type a syllable's tone, or to leave it out.
+pub type Toning = bare | marked | numbered | five | zero
+
+pub fn typed_with(spelling: Str, toning: Toning) -> Text {
+  match toning {
+    :bare => spelling
+    :marked => to_marks("{spelling}4").text
+    :numbered => "{spelling}2"
+    :five => "{spelling}5"
+    :zero => "{spelling}0"
+  }
+}

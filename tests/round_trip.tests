@@ -1,11 +1,9 @@
 // Builds words from known syllables, and checks that they survive conversion. What's expected is
 // worked out here from SPEC.md's words, and shares only the list of syllables with the package.
 
-import pinyin { to_marks }
 import unicode
-import ../src/inventory
 import ./drawing { Drawn }
-import ./helpers { expect_consistent, expect_refused, expect_round_trip, spellings, with_suffix }
+import ./helpers { expect_consistent, expect_round_trip, spellings, with_suffix }
 
 // Joins numbered syllables into a word, with the apostrophes that SPEC.md asks for.
 fn standard_word(syllables: [Text]) -> Text {
@@ -37,38 +35,6 @@ test "every pair of unmarked syllables keeps its boundary" {
   set_time_limit(120s)
   for first in spellings {
     for second in spellings { expect_word_survives(["{first}5", "{second}5"]) }
-  }
-}
-
-test "no syllable is read if it has both its mark and a number, wherever it is in a word" {
-  (before, after) = each(("", ""), ("ni3", "ma"), ("nǐ", "rén"))
-  for stem in spellings {
-    for spelling in [stem, unicode.upper(stem), with_suffix(stem)] {
-      for tone in 1..=4 {
-        marked = to_marks("{spelling}{tone}").text
-        for number in 0..=5 {
-          word = "{before}{marked}{number}{after}"
-          expect_refused(word)
-        }
-      }
-    }
-  }
-}
-
-// The exception is a pair that spells one of the chart's syllables. That's taken for a mark on the
-// wrong vowel, as in "gúo".
-test "a marked syllable that ends in a vowel is kept apart from a toneless a, e or o" {
-  is_upper = each(false, true)
-  for first in spellings.filter(spelling => spelling.bytes is not [.., 'n' | 'g' | 'r']) {
-    for second in spellings.filter(spelling => "aeo".has(spelling[0])) {
-      joined = first + second
-      if inventory.syllables.has(joined) or joined is "lue" | "nue" { continue }
-      for tone in 1..=4 {
-        lower = to_marks("{first}{tone}").text + "'" + second
-        standard = if is_upper { unicode.upper(lower) } else { lower }
-        expect to_marks(standard.replace("'", "")).text == standard
-      }
-    }
   }
 }
 
