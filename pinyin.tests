@@ -1,4 +1,6 @@
-import ./tests/helpers { expect_refused, marks, numbers }
+// The two conversions at their plainest. Each finer rule has a file in tests/, named for its topic.
+
+import ./tests/helpers { marks, numbers }
 
 test marks {
   ""                            => ""
@@ -52,57 +54,4 @@ test "an unreadable word doesn't stop its neighbors from being converted" {
 test "whatever divides into syllables is taken for pinyin, even a unit or an English word" {
   expect marks("100 m2") == "100 ḿ"
   expect marks("N1 tea A4") == "N\u{304} te'a À"
-}
-
-test "the suffix -r is part of its syllable, wherever the number is typed" {
-  expect marks(each("yi4dianr3", "yi4dian3r", "yi4dian3r5")) == "yìdiǎnr"
-  expect numbers("yìdiǎnr gēmenr chuāngr wánryìr") == "yi4dianr3 ge1menr chuangr1 wanr2yir4"
-}
-
-test "an r that can start the next syllable isn't a suffix" {
-  expect numbers("fūren èrén nǎr'a") == "fu1ren e4ren2 nar3'a"
-}
-
-test "the suffix -r has no tone of its own, and can't be doubled" {
-  expect_refused(each("na3r2", "naŕ", "na3'r", "er2r", "nar3r"))
-}
-
-test "interjections without an ordinary vowel are converted both ways" {
-  numbered = "m2 m4 N3 ng4 hm hng1 ê1 Ê2"
-  marked = "ḿ m\u{300} Ň ǹg hm hn\u{304}g ê\u{304} Ế"
-  expect marks(numbered) == marked
-  expect numbers(marked) == numbered
-}
-
-test "those interjections aren't legal inside a longer word" {
-  expect_refused(each("a1n5", "n2ge", "ham", "mê1"))
-}
-
-test "the suffix -r may stand apart, if it has no tone" {
-  expect marks("na3 r5") == "nǎ r"
-  expect_refused("R2")
-}
-
-fn spoken(text: Str) -> Text { to_marks(text, :spoken).text }
-
-test spoken {
-  "ni3hao3"              => "níhǎo"
-  "nǐ hǎo"               => "ní hǎo"
-  "ni3\u{3000} hao3"     => "ní\u{3000} hǎo"
-  "wu3-jiu3"             => "wú-jiǔ"
-  "na3r you3"            => "nár yǒu"
-  "na3 r5 you3"          => "ná r yǒu"
-  "zhan3lan3guan3"       => "zhánlánguǎn"
-  "wo3 hen3 hao3"        => "wó hén hǎo"
-
-  "hen3 mang2 ye3 lei4"  => "hěn máng yě lèi"
-  "jie3jie5 hao3"        => "jiějie hǎo"
-  "hao3, ni3"            => "hǎo, nǐ"
-  "hao3 - ni3"           => "hǎo - nǐ"
-  "hao3\nni3\two3"       => "hǎo\nnǐ\twǒ"
-  "mai3 DVD gei3 5 ben3" => "mǎi DVD gěi 5 běn"
-}
-
-test "spoken tones can be written as numbers too" {
-  expect to_numbers("nǐhǎo ma", :spoken, :five).text == "ni2hao3 ma5"
 }

@@ -1,9 +1,39 @@
-// Builds phrases from known tones, and checks which are heard. The answer comes from the tones and
-// the pauses alone, so it can't depend on how the syllables are typed.
+// Which third tones are spoken as second tones.
 
 import pinyin { to_marks, to_numbers }
 import ./helpers { unreported }
 
+fn spoken(text: Str) -> Text { to_marks(text, :spoken).text }
+
+test spoken {
+  "ni3hao3"              => "níhǎo"
+  "nǐ hǎo"               => "ní hǎo"
+  "ni3\u{3000} hao3"     => "ní\u{3000} hǎo"
+  "wu3-jiu3"             => "wú-jiǔ"
+  "na3r you3"            => "nár yǒu"
+  "na3 r5 you3"          => "ná r yǒu"
+  "zhan3lan3guan3"       => "zhánlánguǎn"
+  "wo3 hen3 hao3"        => "wó hén hǎo"
+
+  "hen3 mang2 ye3 lei4"  => "hěn máng yě lèi"
+  "jie3jie5 hao3"        => "jiějie hǎo"
+  "hao3, ni3"            => "hǎo, nǐ"
+  "hao3 - ni3"           => "hǎo - nǐ"
+  "hao3\nni3\two3"       => "hǎo\nnǐ\twǒ"
+  "mai3 DVD gei3 5 ben3" => "mǎi DVD gěi 5 běn"
+}
+
+test "spoken tones can be written as numbers too" {
+  expect to_numbers("nǐhǎo ma", :spoken, :five).text == "ni2hao3 ma5"
+}
+
+test "all but the last of a run of third tones change, unless a comma breaks it" {
+  expect to_marks("wo3 hen3 hao3", :spoken) == unreported("wó hén hǎo")
+  expect to_marks("wo3, hen3 hao3", :spoken) == unreported("wǒ, hén hǎo")
+}
+
+// Phrases are built from known tones. What should be heard comes from the tones and the pauses
+// alone, so it can't depend on how the syllables are typed.
 table Suffix | before_number: Str | after_number: Str {
   absent     | ""                 | ""
   attached   | "r"                | ""

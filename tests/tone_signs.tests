@@ -1,4 +1,4 @@
-// Typing slips that would add a syllable or lose a tone. People trust whatever isn't reported.
+// The tone signs of Zhuyin and the IPA, which make a word unreadable.
 
 import pinyin { Mismatch, pair, to_marks }
 import ./helpers {
