@@ -28,7 +28,7 @@ import ./src/typing
 pub type Tones = written | spoken
 
 // `:kept` leaves every space as it's given. `:joined` writes a dictionary's spaced syllables as one
-// word, so that "peng2 you5" becomes "péngyou". README.md has the rules.
+// word, so that "peng2 you5" becomes "péngyou". NOTES.md has the rules.
 pub type Spacing = kept | joined
 
 // Whether tone numbers show a neutral tone as "ma" (`:blank`) or as "ma5" (`:five`).
@@ -56,7 +56,7 @@ pub type Mismatch = pairing.Mismatch
 pub data Conversion {
   text: Text,
 
-  // The words that couldn't be divided into legal syllables, or that README.md lists as refused, in
+  // The words that couldn't be divided into legal syllables, or that NOTES.md's rules refuse, in
   // order and with any repeats. They're left in the text as they were typed.
   unreadable: List<Text>,
 }
@@ -104,7 +104,7 @@ pub fn to_parts(
 }
 
 // Cuts a card's characters into segments, and gives each Han character the next syllable of the
-// pinyin. Whether it really has that reading isn't checked. README.md has the rules.
+// pinyin. Whether it really has that reading isn't checked. README.md and NOTES.md have the rules.
 pub fn pair(
   characters: Str,
   pinyin: Str,

@@ -1,4 +1,4 @@
-// Compares joining with a model of README.md's rules. The model is told what each word is, and
+// Compares joining with a model of NOTES.md's rules. The model is told what each word is, and
 // retypes the text as someone would who joined it by hand.
 
 import pinyin { Style, Tones, to_marks, to_numbers, to_parts }

@@ -1,5 +1,5 @@
-// Compares pairing with a slow model of README.md's rules. The model is told the pinyin's words,
-// and takes only their syllables from the package.
+// Compares pairing with a slow model of the rules in README.md and NOTES.md. The model is told the
+// pinyin's words, and takes only their syllables from the package.
 
 import pinyin { Mismatch, Segment, Style, Syllable, Tones, pair, to_parts }
 
