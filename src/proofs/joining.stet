@@ -28,9 +28,6 @@ proof fn step_follows_rules(after: [Piece], before: [Piece], all: [Piece]) {
   if before is [.., first, gap] and can_join(first, gap, next) {
     word = after[after.size - 1]
     word_follows_rules(word, first, gap, next)
-    prove all.size >= 3 and agree(before[..before.size - 1], all[..all.size - 2])
-    prove ends_in_joined_suffix(all) == is_suffix(next)
-    prove is_suffix(next) or ends_in_joined_word(all)
     prove items_in(before[..before.size - 1])
       == items_in(before[..before.size - 2]) + piece_items(first)
     prove items_in(after) == items_in(before[..before.size - 2]) + piece_items(word)
