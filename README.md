@@ -29,7 +29,7 @@ Both functions read either style, or a mix, and neither can fail. They keep capi
 
 | Option | What it does |
 |-|-|
-| `tones: :spoken` | It shows a third tone before another as the second tone that's heard, so `ni3 hao3` gives `ní hǎo`. |
+| `tones: :spoken` | It shows a third tone before another as the second tone that's heard, so `ni3 hao3` gives `ní hǎo`. The changes of 一 and 不 aren't shown. |
 | `neutral: :five` | It has `to_numbers` write `péngyou` as `peng2you5`, and not `peng2you`. |
 | `spacing: :joined` | It writes a dictionary's spaced syllables as one word, so `peng2 you5` gives `péngyou`. |
 
@@ -54,7 +54,7 @@ Whatever can be read as pinyin is converted, even if you meant something else. S
 | A misspelling makes other syllables, or only adds a neutral one. | `xina3`, `shuei5` and `shǔei` give `xinǎ`, `shu'ei` and `shǔ'ei`. | `xian3`, `shui5`, `shuǐ` |
 | A word ends in `u:`. | `gui1nu:` gives `guīnu:`. | `gui1nv` or `gui1nu:5` |
 | A colon makes a syllable with what follows. | `chu1qu:an1` gives `chūquān`. | `chu1qu: an1` |
-| A quote could be an apostrophe. | `shuo1‘ai4’` gives `shuō'ài’`. | `shuo1 ‘ai4’` |
+| A quote could be an apostrophe. | `shuo1‘ai4’` and `shuo1'ni3'` give `shuō'ài’` and `shuōnǐ'`. | `shuo1 ‘ai4’`, `shuo1 'ni3'` |
 
 NOTES.md has the exact rules behind both tables, and the finer ones for what follows.
 
